@@ -1,0 +1,14 @@
+# Notes
+
+## Open questions
+- **Which precisions?** SPEC.md gives no range. The package takes 4 to 18, which is 16 to 262,144 registers. With fewer, an estimate says almost nothing, and 18 is the most that fits in a saved update of three bytes.
+- **What does "once the list would be larger" measure?** It's taken to mean bytes. An update takes four times the room of a dense register, so a sketch turns dense when more than a quarter of its registers are set.
+- **Does a saved sketch hold its key?** It's taken that it mustn't, since the key is secret. So whoever loads a sketch needs the key, even just to merge it or read its estimate.
+
+## Rules that must always hold
+1. Whatever a value hashes to, it lands in a register that exists, with a rank from 1 to 65 minus the precision.
+2. A merge keeps each register's maximum. So it doesn't matter which shard is merged into which, and merging a sketch with itself changes nothing.
+3. My count doesn't depend on how the sketch is stored: a sparse and a dense sketch of the same values agree register by register, and merging a word at a time gives what merging one register at a time does.
+4. Sketches with different keys or precisions are never mixed, and a merge that's refused changes nothing.
+5. A sketch that I saved loads as it was. Bytes that are damaged, or were saved under another key, are refused, and never crash my program.
+6. The estimate is close to the true count, and values that were chosen without my key can't inflate it.
