@@ -1,0 +1,48 @@
+// Turns a hash into an update, which says that one register is at least some rank.
+
+must not panic
+
+// A sketch has 2^precision registers. The most is what fits in 24 bits beside a rank, which is how
+// an update is saved.
+pub type Precision = Int where 4 <= it <= 18
+
+pub type Index = Int where 0 <= it < 1 << 18
+pub type Rank = u8 where it < 64
+
+// The index is above the rank's six bits, so updates sort by index, and then by rank.
+pub data Update { bits: u32 } where bits < 1 << 24
+
+pub fn register_count(precision: Precision) -> Size {
+  claim 16 <= result <= 1 << 18, result % 16 == 0
+
+  1 << precision
+}
+
+pub fn max_rank(precision: Precision) -> Rank { u8(65 - precision) }
+
+pub fn Update.new(index: Index, rank: Rank) -> Update {
+  claim result.index() == index, result.rank() == rank
+
+  Update { bits: u32(index * 64 + rank) }
+}
+
+pub fn Update.index(self) -> Index { Int(@bits) / 64 }
+
+pub fn Update.rank(self) -> Rank { u8(@bits % 64) }
+
+// Whether some hash gives this update at this precision.
+pub fn Update.fits(self, precision: Precision) -> Bool {
+  @index() < register_count(precision) and 1 <= @rank() <= max_rank(precision)
+}
+
+// The hash's top bits are the index. The rank is the position of the first 1 among the rest,
+// counting from 1, or one past their end if they're all 0.
+pub fn Update.from_hash(hash: u64, precision: Precision) -> Update {
+  claim result.index() < 1 << precision
+  claim 1 <= result.rank() <= 65 - precision
+  claim result.fits(precision)
+
+  // The extra 1 just past the hash's last bit stops the count of zeros there.
+  rest = (hash <<% precision) | (u64(1) << (precision - 1))
+  Update(Int(hash >> (64 - precision)), u8(rest.leading_zeros() + 1))
+}
