@@ -1,0 +1,63 @@
+// Dense registers: one byte for each, holding its rank, or 0 if it has never been set.
+
+must not panic
+
+const high_bits: u64 = 0x8080_8080_8080_8080
+
+// Merges one register at a time. It's the definition that `merge` is proved against.
+pub fn plain_merge(edit ranks: [u8], others: [u8]) {
+  require others.size == ranks.size
+  claim every i in 0..ranks.size { ranks[i] == max((old ranks)[i], others[i]) }
+
+  for i in 0..ranks.size { ranks[i] = max(ranks[i], others[i]) }
+}
+
+// Raises each register to the other's, eight at a time.
+pub simd fn merge(edit ranks: [u8], others: [u8]) {
+  require others.size == ranks.size
+  proved require ranks.size % 8 == 0, are_ranks(ranks), are_ranks(others)
+  claim same as plain_merge
+
+  spec before = ranks
+  for word in 0..ranks.size / 8 {
+    invariant ranks == plain_merge.after(8 * word).ranks
+    invariant every i in 8 * word..ranks.size { ranks[i] == before[i] }
+
+    at = 8 * word
+    spec start = ranks
+    merge_word(edit ranks, others, at)
+
+    // Each of the plain version's next eight passes sets one of this word's registers.
+    prove every n in at..at + 9 { plain_merge.after(n).ranks == ranks[..n] + start[n..] }
+  }
+}
+
+inline fn merge_word(edit ranks: [u8], others: [u8], at: Size) {
+  require at + 8 <= ranks.size, others.size == ranks.size
+  proved require every i in at..at + 8 { ranks[i] < 64 and others[i] < 64 }
+  claim every i in 0..ranks.size {
+    ranks[i] == if at <= i < at + 8 { max((old ranks)[i], others[i]) } else { (old ranks)[i] }
+  }
+
+  proof loaded_word_has_bytes(ranks, at)
+  proof loaded_word_has_bytes(others, at)
+  ranks.store_le64(at, max_bytes(ranks.load_le64(at), others.load_le64(at)))
+  proof loaded_word_has_bytes(ranks, at)
+}
+
+// Returns the larger of each pair of bytes, if none of them has its high bit set.
+inline fn max_bytes(a: u64, b: u64) -> u64 {
+  claim if every k in 0..8 { byte_of(a, k) < 128 and byte_of(b, k) < 128 } {
+    every k in 0..8 { byte_of(result, k) == max(byte_of(a, k), byte_of(b, k)) }
+  } by bits
+
+  // Each byte borrows from its own high bit, which so stays set just where a's byte is at least
+  // b's.
+  a_wins = ((a | high_bits) -% b) & high_bits
+  mask = a_wins -% (a_wins >> 7)
+  b ^ ((a ^ b) & mask)
+}
+
+spec fn are_ranks(ranks: [u8]) -> Bool {
+  every rank in ranks { rank < 64 }
+}
