@@ -1,59 +1,60 @@
-// Sparse registers: a list with one update for each register that's set, sorted by index.
+// Sparse registers: a sorted list with one update for each register that's set.
+//
+// The list is cut into pages by index, so that an insert only moves the rest of its page. In one
+// piece, filling it at the highest precision takes over ten times as long.
 
 must not panic
 
-import ./update { Index, Rank, Update }
+import ./page { is_ordered, rank_in }
+import ./update { Index, Precision, Rank, Update, register_count }
 
-// The rank that some updates leave in a register: the highest that names it, or else 0.
-pub spec fn rank_in(updates: [Update], index: Int) -> Int {
-  claim 0 <= result < 64
-  claim every update in updates {
-    if update.index() == index { update.rank() <= result }
-  }
+const registers_per_page = 4096
 
-  claim result == 0 or any update in updates { update.index() == index and update.rank() == result }
+pub type Sparse {
+  pub readonly precision: Precision,
+  pages: List<List<Update>>,
+  pub readonly size: Size,
+}
+  claim @pages.size == page_count(@precision)
+  claim every number, updates in @pages { is_page(updates, number, @precision) }
+  claim @size == @pages.sum(updates => updates.size)
 
-  last = updates.last() else return 0
-  earlier = rank_in(updates[..updates.size - 1], index)
-  if last.index() == index { max(earlier, Int(last.rank())) } else { earlier }
+spec fn is_page(updates: [Update], number: Int, precision: Precision) -> Bool {
+  is_ordered(updates)
+    and every update in updates { update.fits(precision) and page_of(update.index()) == number }
 }
 
-pub spec fn is_ordered(updates: [Update]) -> Bool {
-  every j in 0..updates.size {
-    every i in 0..j { updates[i].index() < updates[j].index() }
-  }
+fn page_count(precision: Precision) -> Size {
+  register_count(precision).ceil_div(registers_per_page)
 }
 
-pub fn rank(updates: [Update], index: Index) -> Rank {
-  proved require is_ordered(updates)
-  claim result == rank_in(updates, index)
+fn page_of(index: Index) -> Size { index / registers_per_page }
 
-  at = position(updates, index)
-  if at < updates.size and updates[at].index() == index { updates[at].rank() } else { 0 }
+pub fn Sparse.new(precision: Precision) -> Sparse {
+  claim result.precision == precision, result.size == 0
+  claim every index in 0..register_count(precision) { result.rank(index) == 0 }
+
+  Sparse { precision, pages: List.filled(page_count(precision), List<Update>()), size: 0 }
+}
+
+pub fn Sparse.rank(self, index: Index) -> Rank {
+  require index < register_count(@precision)
+  claim result == rank_in(@pages[page_of(index)], index)
+  claim result <= 65 - @precision
+
+  page.rank(@pages[page_of(index)], index)
 }
 
 // Raises one register to the update's rank, unless it's that high already.
-pub fn raise(edit updates: List<Update>, update: Update) {
-  proved require is_ordered(updates)
-  claim is_ordered(updates)
-  claim every each in updates { each == update or (old updates).has(each) }
-  claim every index: Int {
-    rank_in(updates, index) == max(rank_in(old updates, index), rank_in([update], index))
+pub fn Sparse.raise(edit self, update: Update) {
+  require update.fits(@precision)
+  claim @precision == old @precision
+  claim every index in 0..register_count(@precision) {
+    @rank(index) == update.applied_to(index, (old self).rank(index))
   }
 
-  at = position(updates, update.index())
-  if at == updates.size or updates[at].index() != update.index() {
-    updates.insert(at, update)
-  } else if updates[at].rank() < update.rank() {
-    updates[at] = update
-  }
-}
-
-// Returns where a register's update is, or where it would go.
-fn position(updates: [Update], index: Index) -> Size {
-  proved require is_ordered(updates)
-  claim result <= updates.size
-  claim every at, update in updates { (at < result) == (update.index() < index) }
-
-  updates.partition_point(update => update.index() < index)
+  edit updates = @pages[page_of(update.index())]
+  size_before = updates.size
+  page.raise(edit updates, update)
+  @size += updates.size - size_before
 }

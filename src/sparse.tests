@@ -1,13 +1,15 @@
-// With so few registers, generated updates often name the same one.
-type FewIndexes = Int where 0 <= it < 8
+test "registers on both sides of a page's edge are kept" {
+  var sparse = Sparse(14)
+  for index in [16_383, 4096, 0, 4095, 4096] { sparse.raise(Update(index, u8(1 + index % 50))) }
 
-test "each register has the highest rank that it was given" (given: List<(FewIndexes, Rank)>) {
-  var updates = List<Update>(), expected = [u8(0); 8]
-  for (index, new_rank) in given {
-    raise(edit updates, Update(index, new_rank))
-    expected[index] = max(expected[index], new_rank)
-    for each in 0..8 { expect rank(updates, each) == expected[each] }
-  }
+  expect sparse.size == 4
+  expect [0, 1, 4095, 4096, 4097, 16_383].map(index => sparse.rank(index)) == [1, 0, 46, 47, 0, 34]
+}
 
-  expect updates.map(update => update.index()) == Set.of(given.map(pair => pair.0)).keys().sorted()
+test "its size is the number of registers that are set" (hashes: List<u64>, precision: Precision) {
+  var sparse = Sparse(precision)
+  updates = hashes.map(hash => Update.from_hash(hash, precision))
+  for update in updates { sparse.raise(update) }
+
+  expect sparse.size == Set.of(updates.map(update => update.index())).size
 }

@@ -35,6 +35,11 @@ pub fn Update.fits(self, precision: Precision) -> Bool {
   @index() < register_count(precision) and 1 <= @rank() <= max_rank(precision)
 }
 
+// What this update leaves in a register that had the given rank.
+pub spec fn Update.applied_to(self, index: Int, rank: Int) -> Int {
+  if index == @index() { max(rank, Int(@rank())) } else { rank }
+}
+
 // The hash's top bits are the index. The rank is the position of the first 1 among the rest,
 // counting from 1, or one past their end if they're all 0.
 pub fn Update.from_hash(hash: u64, precision: Precision) -> Update {

@@ -1,0 +1,58 @@
+// One page of the sparse list. It has an update for each register that's set, sorted by index.
+
+must not panic
+
+import ./update { Index, Rank, Update }
+
+// The rank that some updates leave in a register: the highest that names it, or else 0.
+pub spec fn rank_in(updates: [Update], index: Int) -> Int {
+  claim 0 <= result < 64
+  claim every update in updates {
+    if update.index() == index { update.rank() <= result }
+  }
+
+  claim result == 0 or any update in updates { update.index() == index and update.rank() == result }
+
+  last = updates.last() else return 0
+  last.applied_to(index, rank_in(updates[..updates.size - 1], index))
+}
+
+pub spec fn is_ordered(updates: [Update]) -> Bool {
+  every j in 0..updates.size {
+    every i in 0..j { updates[i].index() < updates[j].index() }
+  }
+}
+
+pub fn rank(updates: [Update], index: Index) -> Rank {
+  proved require is_ordered(updates)
+  claim result == rank_in(updates, index)
+
+  at = position(updates, index)
+  if at < updates.size and updates[at].index() == index { updates[at].rank() } else { 0 }
+}
+
+// Raises one register to the update's rank, unless it's that high already.
+pub fn raise(edit updates: List<Update>, update: Update) {
+  proved require is_ordered(updates)
+  claim is_ordered(updates), old updates.size <= updates.size <= old updates.size + 1
+  claim every each in updates { each == update or (old updates).has(each) }
+  claim every index: Int {
+    rank_in(updates, index) == update.applied_to(index, rank_in(old updates, index))
+  }
+
+  at = position(updates, update.index())
+  if at == updates.size or updates[at].index() != update.index() {
+    updates.insert(at, update)
+  } else if updates[at].rank() < update.rank() {
+    updates[at] = update
+  }
+}
+
+// Returns where a register's update is, or where it would go.
+fn position(updates: [Update], index: Index) -> Size {
+  proved require is_ordered(updates)
+  claim result <= updates.size
+  claim every at, update in updates { (at < result) == (update.index() < index) }
+
+  updates.partition_point(update => update.index() < index)
+}
