@@ -2,7 +2,35 @@
 
 must not panic
 
+import ./page { rank_in }
+import ./update { Update }
+
 const high_bits: u64 = 0x8080_8080_8080_8080
+
+// Raises one register to the update's rank, unless it's that high already.
+pub inline fn raise(edit ranks: [u8], update: Update) {
+  require update.index() < ranks.size
+  claim every index in 0..ranks.size {
+    ranks[index] == update.applied_to(index, (old ranks)[index])
+  }
+
+  ranks[update.index()] = max(ranks[update.index()], update.rank())
+}
+
+pub fn raise_all(edit ranks: [u8], updates: [Update]) {
+  proved require every update in updates { update.index() < ranks.size }
+  claim every index in 0..ranks.size {
+    ranks[index] == max(Int((old ranks)[index]), rank_in(updates, index))
+  }
+
+  for at, update in updates {
+    invariant every index in 0..ranks.size {
+      ranks[index] == max(Int((old ranks)[index]), rank_in(updates[..at], index))
+    }
+
+    raise(edit ranks, update)
+  }
+}
 
 // Merges one register at a time. It's the definition that `merge` is proved against.
 pub fn plain_merge(edit ranks: [u8], others: [u8]) {

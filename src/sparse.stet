@@ -5,6 +5,7 @@
 
 must not panic
 
+import ./dense
 import ./page { is_ordered, rank_in }
 import ./update { Index, Precision, Rank, Update, register_count }
 
@@ -57,4 +58,23 @@ pub fn Sparse.raise(edit self, update: Update) {
   size_before = updates.size
   page.raise(edit updates, update)
   @size += updates.size - size_before
+}
+
+// Raises each of the dense registers to this one's.
+pub fn Sparse.merge_into(self, edit ranks: [u8]) {
+  require ranks.size == register_count(@precision)
+  claim every index in 0..ranks.size { ranks[index] == max((old ranks)[index], @rank(index)) }
+
+  for number, updates in @pages {
+    invariant every index in 0..ranks.size {
+      ranks[index]
+        == if page_of(index) < number {
+          max((old ranks)[index], @rank(index))
+        } else {
+          (old ranks)[index]
+        }
+    }
+
+    dense.raise_all(edit ranks, updates)
+  }
 }

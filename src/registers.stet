@@ -1,0 +1,75 @@
+// A sketch's registers, which start sparse and turn dense when that takes less room.
+
+must not panic
+
+import ./dense
+import ./sparse { Sparse }
+import ./update { Index, Precision, Rank, Update, register_count }
+
+pub type Layout = sparse(Sparse) | dense(List<u8>)
+
+pub type Registers { pub readonly precision: Precision, pub readonly layout: Layout }
+  claim match @layout {
+    :sparse(list) => list.precision == @precision and list.size <= sparse_limit(@precision)
+    :dense(ranks) => ranks.size == register_count(@precision)
+      and every rank in ranks { rank <= 65 - @precision }
+  }
+
+// The longest list that's no larger than the dense array. An update takes the room of four dense
+// registers, both in memory (32 bits to 8) and when it's saved (24 bits to 6).
+pub fn sparse_limit(precision: Precision) -> Size { register_count(precision) / 4 }
+
+pub fn Registers.new(precision: Precision) -> Registers {
+  claim result.precision == precision, not result.is_dense()
+  claim every index in 0..result.count() { result.rank(index) == 0 }
+
+  Registers { precision, layout: :sparse(Sparse(precision)) }
+}
+
+pub fn Registers.count(self) -> Size { register_count(@precision) }
+
+pub fn Registers.is_dense(self) -> Bool { @layout is :dense(_) }
+
+pub fn Registers.rank(self, index: Index) -> Rank {
+  require index < @count()
+  claim result <= 65 - @precision
+
+  match @layout {
+    :sparse(list) => list.rank(index)
+    :dense(ranks) => ranks[index]
+  }
+}
+
+// Raises one register to the update's rank, unless it's that high already.
+pub fn Registers.raise(edit self, update: Update) {
+  require update.fits(@precision)
+  claim @precision == old @precision
+  claim if (old self).is_dense() { @is_dense() }
+  claim every index in 0..@count() {
+    @rank(index) == update.applied_to(index, (old self).rank(index))
+  }
+
+  match edit @layout {
+    :dense(ranks) => dense.raise(edit ranks, update)
+    :sparse(list) => {
+      list.raise(update)
+      if list.size > sparse_limit(@precision) { @layout = :dense(to_dense(list)) }
+    }
+  }
+}
+
+pub fn Registers.make_dense(edit self) {
+  claim @precision == old @precision, @is_dense()
+  claim every index in 0..@count() { @rank(index) == (old self).rank(index) }
+
+  if @layout is :sparse(list) { @layout = :dense(to_dense(list)) }
+}
+
+fn to_dense(list: Sparse) -> List<u8> {
+  claim result.size == register_count(list.precision)
+  claim every index, rank in result { rank == list.rank(index) }
+
+  var ranks = List.filled(register_count(list.precision), u8(0))
+  list.merge_into(edit ranks)
+  ranks
+}

@@ -1,0 +1,15 @@
+test "they turn dense on the first update that the list has no room for" {
+  precision = each(4, 5, 12, 13, 18)
+  limit = (1 << precision) / 4
+  var registers = Registers(precision)
+  for n in 0..limit { registers.raise(Update(4 * n, 2)) }
+
+  // A register that's set already takes no more room.
+  registers.raise(Update(0, 3))
+  registers.raise(Update(4, 1))
+  expect not registers.is_dense()
+
+  registers.raise(Update(1, 7))
+  expect registers.is_dense()
+  expect [0, 1, 2, 4, 4 * limit - 4].map(index => registers.rank(index)) == [3, 7, 0, 2, 2]
+}
