@@ -20,6 +20,17 @@ pub type WrongKeySize = keying.WrongKeySize
 
 pub type Sketch { key: Key, registers: Registers }
 
+pub type MergeError = different_key | different_precision
+
+MergeError is Shown {
+  fn text(self) -> Text {
+    match self {
+      :different_key => "the sketches have different keys"
+      :different_precision => "the sketches have different precisions"
+    }
+  }
+}
+
 // Makes an empty sketch. At the default precision, it grows to 16 KB, and its error is about 0.8%.
 pub fn Sketch.new(key: Key, precision: Precision = 14) -> Sketch {
   claim result.key == key, result.precision() == precision, not result.is_dense()
@@ -39,6 +50,22 @@ pub fn Sketch.add(edit self, value: [u8]) {
   }
 
   @registers.raise(Update.from_hash(keying.hash(@key, value), @precision()))
+}
+
+// Counts every value that the other sketch has counted, as if each had been added to this one.
+pub fn Sketch.merge(edit self, other: Sketch) fails MergeError {
+  claim fails == not (old self).matches(other)
+  claim if fails { identical(self, old self) }
+  claim @matches(old self)
+  claim if succeeds {
+    every index in 0..@register_count() {
+      @register(index) == max((old self).register(index), other.register(index))
+    }
+  }
+
+  if @key != other.key { fail :different_key }
+  if @precision() != other.precision() { fail :different_precision }
+  @registers.merge(other.registers)
 }
 
 // Switches to dense registers now. A sketch does that by itself once they take less room, so this

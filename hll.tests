@@ -42,3 +42,30 @@ test "sparse and dense sketches of the same values agree" {
 test "another key puts the same values in other registers" {
   expect ranks_of(sketch_of(0, 20, 10, test_key(1))) != ranks_of(sketch_of(0, 20, 10, test_key(2)))
 }
+
+// The counts give each pair of layouts, and two sparse sketches whose union is dense.
+test "merging shards gives the sketch of all their values" {
+  precision = each(4, 8, 13)
+  sixteenth = (1 << precision) / 16
+  first_end = each(0, 2, 4, 16) * sixteenth
+  second_end = first_end + each(0, 1, 3, 16) * sixteenth
+  first = sketch_of(0, first_end, precision)
+  second = sketch_of(first_end * 3 / 4, second_end, precision)
+  whole = sketch_of(0, second_end, precision)
+
+  var forward = copy first, backward = copy second
+  forward.merge(second)
+  backward.merge(first)
+  expect forward == whole and backward == whole
+
+  forward.merge(whole)
+  expect forward == whole
+}
+
+test "sketches that don't match are refused, and nothing changes" {
+  var sketch = sketch_of(0, 10, 8)
+  expect sketch.merge(sketch_of(10, 20, 8, test_key(1))) fails :different_key
+  expect sketch.merge(sketch_of(10, 20, 9)) fails :different_precision
+  expect sketch.merge(sketch_of(0, 0, 7)) fails :different_precision
+  expect sketch == sketch_of(0, 10, 8)
+}

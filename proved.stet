@@ -30,3 +30,51 @@ pub fn a_repeat_changes_nothing(take sketch: Sketch, value: [u8]) -> ProofOnly<B
   sketch.add(value)
   proof_only(sketch.agrees_with(before))
 }
+
+pub fn merging_is_commutative(a: Sketch, b: Sketch) -> ProofOnly<Bool> {
+  claim if a.matches(b) { succeeds and result }
+
+  var a_then_b = copy a, b_then_a = copy b
+  a_then_b.merge(b)
+  b_then_a.merge(a)
+  proof_only(a_then_b.agrees_with(b_then_a))
+}
+
+pub fn merging_with_itself_changes_nothing(sketch: Sketch) -> ProofOnly<Bool> {
+  claim succeeds and result
+
+  var merged = copy sketch
+  merged.merge(sketch)
+  proof_only(merged.agrees_with(sketch))
+}
+
+// No value is lost or counted twice by being sent to another shard.
+pub fn merging_is_like_adding(
+  key: Key,
+  precision: Precision,
+  first: [List<u8>],
+  second: [List<u8>],
+) -> ProofOnly<Bool> {
+  claim succeeds and result
+
+  var first_shard = Sketch(key, precision), second_shard = Sketch(key, precision)
+  for value in first {
+    invariant first_shard.matches(second_shard)
+
+    first_shard.add(value)
+  }
+
+  var whole = copy first_shard
+  for value in second {
+    invariant whole.matches(first_shard), whole.matches(second_shard)
+    invariant every index in 0..whole.register_count() {
+      whole.register(index) == max(first_shard.register(index), second_shard.register(index))
+    }
+
+    whole.add(value)
+    second_shard.add(value)
+  }
+
+  first_shard.merge(second_shard)
+  proof_only(first_shard.agrees_with(whole))
+}

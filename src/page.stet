@@ -48,6 +48,43 @@ pub fn raise(edit updates: List<Update>, update: Update) {
   }
 }
 
+// Returns a page with each register's higher rank.
+pub fn merged(left: [Update], right: [Update]) -> List<Update> {
+  proved require is_ordered(left), is_ordered(right)
+  claim is_ordered(result), result.size <= left.size + right.size
+  claim every update in result { left.has(update) or right.has(update) }
+  claim every index: Int {
+    rank_in(result, index) == max(rank_in(left, index), rank_in(right, index))
+  }
+
+  var out = List<Update>(), i: Size = 0, j: Size = 0
+  out.reserve_exact(left.size + right.size)
+  while i < left.size and j < right.size {
+    invariant is_ordered(out), out.size <= i + j
+    invariant every update in out { left.has(update) or right.has(update) }
+    invariant precedes(out, left[i..]), precedes(out, right[j..])
+    invariant every index: Int {
+      rank_in(out, index) == max(rank_in(left[..i], index), rank_in(right[..j], index))
+    }
+
+    (a, b) = (left[i], right[j])
+    takes_left = if a.index() == b.index() { a.rank() >= b.rank() } else { a.index() < b.index() }
+    out.push(if takes_left { a } else { b })
+    i += Int(a.index() <= b.index())
+    j += Int(b.index() <= a.index())
+  }
+
+  out.extend(left[i..])
+  out.extend(right[j..])
+  out
+}
+
+spec fn precedes(earlier: [Update], later: [Update]) -> Bool {
+  every a in earlier {
+    every b in later { a.index() < b.index() }
+  }
+}
+
 // Returns where a register's update is, or where it would go.
 fn position(updates: [Update], index: Index) -> Size {
   proved require is_ordered(updates)

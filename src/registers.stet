@@ -58,6 +58,41 @@ pub fn Registers.raise(edit self, update: Update) {
   }
 }
 
+// Raises each register to the other's.
+pub fn Registers.merge(edit self, other: Registers) {
+  require other.precision == @precision
+  claim @precision == old @precision
+  claim every index in 0..@count() {
+    @rank(index) == max((old self).rank(index), other.rank(index))
+  }
+
+  match edit @layout {
+    :dense(ranks) => other.merge_into(edit ranks)
+    :sparse(list) => match other.layout {
+      :sparse(other_list) => {
+        list.merge(other_list)
+        if list.size > sparse_limit(@precision) { @layout = :dense(to_dense(list)) }
+      }
+      :dense(other_ranks) => {
+        var ranks = copy other_ranks
+        list.merge_into(edit ranks)
+        @layout = :dense(ranks)
+      }
+    }
+  }
+}
+
+fn Registers.merge_into(self, edit ranks: [u8]) {
+  require ranks.size == @count()
+  proved require every rank in ranks { rank < 64 }
+  claim every index in 0..ranks.size { ranks[index] == max((old ranks)[index], @rank(index)) }
+
+  match @layout {
+    :sparse(list) => list.merge_into(edit ranks)
+    :dense(own_ranks) => dense.merge(edit ranks, own_ranks)
+  }
+}
+
 pub fn Registers.make_dense(edit self) {
   claim @precision == old @precision, @is_dense()
   claim every index in 0..@count() { @rank(index) == (old self).rank(index) }

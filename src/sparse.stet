@@ -60,6 +60,29 @@ pub fn Sparse.raise(edit self, update: Update) {
   @size += updates.size - size_before
 }
 
+// Raises each register to the other's.
+pub fn Sparse.merge(edit self, other: Sparse) {
+  require other.precision == @precision
+  claim @precision == old @precision
+  claim every index in 0..register_count(@precision) {
+    @rank(index) == max((old self).rank(index), other.rank(index))
+  }
+
+  for number, others in other.pages {
+    invariant every later in number..@pages.size { @pages[later] == (old @pages)[later] }
+    invariant every index in 0..register_count(@precision) {
+      if page_of(index) < number {
+        rank_in(@pages[page_of(index)], index) == max((old self).rank(index), other.rank(index))
+      }
+    }
+
+    if others.is_empty() { continue }
+    updates = page.merged(@pages[number], others)
+    @size += updates.size - @pages[number].size
+    @pages[number] = updates
+  }
+}
+
 // Raises each of the dense registers to this one's.
 pub fn Sparse.merge_into(self, edit ranks: [u8]) {
   require ranks.size == register_count(@precision)
