@@ -3,11 +3,13 @@
 //     key = hll.Key(secret)  // The secret is 16 random bytes that every shard shares.
 //     var visitors = hll.Sketch(key)
 //     visitors.add("ann")
+//     count = visitors.estimate().round()
 
 pub module
 
 must not panic
 
+import ./src/estimator
 import ./src/keying
 import ./src/registers { Registers }
 import ./src/update { Update }
@@ -51,6 +53,10 @@ pub fn Sketch.add(edit self, value: [u8]) {
 
   @registers.raise(Update.from_hash(keying.hash(@key, value), @precision()))
 }
+
+// Estimates how many distinct values have been added. It's 0 for an empty sketch. It's infinite
+// only if every register has the highest rank, which takes some 2^64 values.
+pub fn Sketch.estimate(self) -> F64 { estimator.estimate(@registers.histogram(), @precision()) }
 
 // Counts every value that the other sketch has counted, as if each had been added to this one.
 pub fn Sketch.merge(edit self, other: Sketch) fails MergeError {

@@ -36,7 +36,9 @@ test "sparse and dense sketches of the same values agree" {
   for n in 0..count { dense.add(u64(n).le_bytes()) }
 
   expect dense.is_dense()
-  expect ranks_of(sketch_of(0, count, precision)) == ranks_of(dense)
+  sparse = sketch_of(0, count, precision)
+  expect ranks_of(sparse) == ranks_of(dense)
+  expect sparse.estimate() == dense.estimate()
 }
 
 test "another key puts the same values in other registers" {
@@ -68,4 +70,42 @@ test "sketches that don't match are refused, and nothing changes" {
   expect sketch.merge(sketch_of(10, 20, 9)) fails :different_precision
   expect sketch.merge(sketch_of(0, 0, 7)) fails :different_precision
   expect sketch == sketch_of(0, 10, 8)
+}
+
+test "a few values are counted exactly, however often each is added" {
+  var sketch = Sketch(test_key())
+  expect sketch.estimate() == 0.0
+  for n in 1..=20 {
+    for earlier in 1..=n { sketch.add("visitor {earlier}") }
+    expect sketch.estimate().round() == F64(n)
+  }
+}
+
+test "the estimate stays within four standard errors as a sketch fills" {
+  precision = each(8, 11, 14, 18)
+  tolerance = 4.0 * 1.04 / F64(1 << precision).sqrt()
+  var sketch = Sketch(test_key(), precision)
+  for n in 1..=1 << 17 {
+    sketch.add("device-{n}")
+    if n >= 16 and n.is_power_of_two() {
+      expect (sketch.estimate() / F64(n) - 1.0).abs() < tolerance
+    }
+  }
+}
+
+test "values that were crafted for one key don't inflate the count under another" {
+  // The attacker keeps only the values that land with a high rank under the key that they guessed.
+  guess = test_key(1)
+  crafted = List
+    .filled_by(60_000, n => "user-{n}")
+    .filter(value => Update.from_hash(keying.hash(guess, value), 8).rank() > 6)
+
+  var guessed = Sketch(guess, 8), unknown = Sketch(test_key(2), 8)
+  for value in crafted {
+    guessed.add(value)
+    unknown.add(value)
+  }
+
+  expect guessed.estimate() > 5.0 * F64(crafted.size)
+  expect (unknown.estimate() / F64(crafted.size) - 1.0).abs() < 0.2
 }

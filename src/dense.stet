@@ -2,6 +2,7 @@
 
 must not panic
 
+import ./estimator { Histogram }
 import ./page { rank_in }
 import ./update { Update }
 
@@ -84,6 +85,27 @@ inline fn max_bytes(a: u64, b: u64) -> u64 {
   a_wins = ((a | high_bits) -% b) & high_bits
   mask = a_wins -% (a_wins >> 7)
   b ^ ((a ^ b) & mask)
+}
+
+pub fn histogram(ranks: [u8]) -> Histogram {
+  proved require ranks.size % 4 == 0, are_ranks(ranks)
+
+  // Neighbors often have the same rank, so with one table each count would wait for the last.
+  var tables = [[0; 64]; 4]
+  for group in 0..ranks.size / 4 {
+    invariant every k in 0..4 {
+      every count in tables[k] { 0 <= count <= group }
+    }
+
+    for k in 0..4 { tables[k][ranks[4 * group + k]] += 1 }
+  }
+
+  var counts = [0; 64]
+  for rank in 0..64 {
+    counts[rank] = tables[0][rank] + tables[1][rank] + tables[2][rank] + tables[3][rank]
+  }
+
+  counts
 }
 
 spec fn are_ranks(ranks: [u8]) -> Bool {

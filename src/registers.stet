@@ -3,6 +3,7 @@
 must not panic
 
 import ./dense
+import ./estimator { Histogram }
 import ./sparse { Sparse }
 import ./update { Index, Precision, Rank, Update, register_count }
 
@@ -37,6 +38,13 @@ pub fn Registers.rank(self, index: Index) -> Rank {
   match @layout {
     :sparse(list) => list.rank(index)
     :dense(ranks) => ranks[index]
+  }
+}
+
+pub fn Registers.histogram(self) -> Histogram {
+  match @layout {
+    :sparse(list) => list.histogram()
+    :dense(ranks) => dense.histogram(ranks)
   }
 }
 

@@ -13,3 +13,13 @@ test "they turn dense on the first update that the list has no room for" {
   expect registers.is_dense()
   expect [0, 1, 2, 4, 4 * limit - 4].map(index => registers.rank(index)) == [3, 7, 0, 2, 2]
 }
+
+test "the histogram counts the registers of each rank" (hashes: List<u64>, is_dense: Bool) {
+  var registers = Registers(6)
+  if is_dense { registers.make_dense() }
+  for hash in hashes { registers.raise(Update.from_hash(hash, 6)) }
+
+  var expected = [0; 64]
+  for index in 0..64 { expected[registers.rank(index)] += 1 }
+  expect registers.histogram() == expected
+}

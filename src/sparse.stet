@@ -6,6 +6,7 @@
 must not panic
 
 import ./dense
+import ./estimator { Histogram }
 import ./page { is_ordered, rank_in }
 import ./update { Index, Precision, Rank, Update, register_count }
 
@@ -100,4 +101,22 @@ pub fn Sparse.merge_into(self, edit ranks: [u8]) {
 
     dense.raise_all(edit ranks, updates)
   }
+}
+
+pub fn Sparse.histogram(self) -> Histogram {
+  var counts = [0; 64]
+  for number, updates in @pages {
+    invariant every count in counts { count <= @pages[..number].sum(earlier => earlier.size) }
+
+    for at, update in updates {
+      invariant every count in counts {
+        count <= @pages[..number].sum(earlier => earlier.size) + at
+      }
+
+      counts[update.rank()] += 1
+    }
+  }
+
+  counts[0] = register_count(@precision) - @size
+  counts
 }

@@ -1,0 +1,57 @@
+import random
+
+import ./update { Update }
+
+// The chance that a register's rank is at most this, after n random values.
+fn chance_at_most(rank: Int, n: F64, precision: Precision) -> F64 {
+  if rank < 0 { return 0.0 }
+  if rank == 65 - precision { return 1.0 }
+  (-n / F64(2).powi(precision + rank)).exp()
+}
+
+// No test could add this many values, so it works out the registers that they'd be expected to
+// leave.
+test "counts up to 2^64 are recovered from their expected registers" {
+  n = F64(2).powi(each(12..=64))
+  var counts = [0; 64], so_far = 0
+  for rank in 0..=47 {
+    at_most = (262_144.0 * chance_at_most(rank, n, 18)).round().to_int() else panic("it's finite")
+    counts[rank] = at_most - so_far
+    so_far = at_most
+  }
+
+  expect (estimate(counts, 18) / n - 1.0).abs() < 0.001
+}
+
+test "empty registers give 0, and full ones infinity" {
+  precision = each(4..=18)
+  var empty = [0; 64], full = [0; 64]
+  empty[0] = 1 << precision
+  full[65 - precision] = 1 << precision
+  expect estimate(empty, precision) == 0.0
+  expect estimate(full, precision) == F64.infinity()
+
+  full[65 - precision] -= 1
+  full[64 - precision] += 1
+  expect estimate(full, precision).is_finite()
+}
+
+// Without the correction in `bias`, the mean is 3% to 7% too high.
+test "the smallest sketch is right on average" {
+  n = each(1, 4, 16, 48, 200)
+  trials = 4000
+  var rng = random.new(1), total = 0.0
+  for _ in 0..trials {
+    var ranks = [u8(0); 16], counts = [0; 64]
+    for _ in 0..n {
+      hash = (u64(rng.below(1 << 32)) << 32) | u64(rng.below(1 << 32))
+      update = Update.from_hash(hash, 4)
+      ranks[update.index()] = max(ranks[update.index()], update.rank())
+    }
+
+    for rank in ranks { counts[rank] += 1 }
+    total += estimate(counts, 4)
+  }
+
+  expect (total / F64(trials * n) - 1.0).abs() < 0.015
+}
