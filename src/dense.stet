@@ -108,6 +108,6 @@ pub fn histogram(ranks: [u8]) -> Histogram {
   counts
 }
 
-spec fn are_ranks(ranks: [u8]) -> Bool {
+pub spec fn are_ranks(ranks: [u8]) -> Bool {
   every rank in ranks { rank < 64 }
 }
