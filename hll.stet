@@ -10,6 +10,7 @@ pub module
 must not panic
 
 import ./src/estimator
+import ./src/format
 import ./src/keying
 import ./src/registers { Registers }
 import ./src/update { Update }
@@ -19,6 +20,7 @@ pub type Precision = update.Precision
 
 pub type Key = keying.Key
 pub type WrongKeySize = keying.WrongKeySize
+pub type LoadError = format.LoadError
 
 pub type Sketch { key: Key, registers: Registers }
 
@@ -72,6 +74,16 @@ pub fn Sketch.merge(edit self, other: Sketch) fails MergeError {
   if @key != other.key { fail :different_key }
   if @precision() != other.precision() { fail :different_precision }
   @registers.merge(other.registers)
+}
+
+// Returns the sketch's saved form, which has an id for its key, but not the key.
+pub fn Sketch.to_bytes(self) -> List<u8> { format.encode(@registers, keying.id(@key)) }
+
+// Loads what `to_bytes` returned. It needs the key that the sketch was made with.
+pub fn Sketch.from_bytes(key: Key, bytes: [u8]) -> Sketch fails LoadError {
+  claim if succeeds { result.key == key }
+
+  Sketch { key, registers: format.decode(bytes, keying.id(key)) }
 }
 
 // Switches to dense registers now. A sketch does that by itself once they take less room, so this

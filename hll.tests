@@ -109,3 +109,43 @@ test "values that were crafted for one key don't inflate the count under another
   expect guessed.estimate() > 5.0 * F64(crafted.size)
   expect (unknown.estimate() / F64(crafted.size) - 1.0).abs() < 0.2
 }
+
+test "a saved sketch loads as it was, and goes on counting" {
+  precision = each(4, 12, 14)
+  count = each(0, 3, 1000, 6000)
+  sketch = sketch_of(0, count, precision)
+  var loaded = Sketch.from_bytes(test_key(), sketch.to_bytes())
+  expect loaded == sketch
+
+  for n in count..count + 500 { loaded.add(u64(n).le_bytes()) }
+  expect loaded == sketch_of(0, count + 500, precision)
+}
+
+test "a sparse sketch never saves larger than a dense one" {
+  var sketch = Sketch(test_key(), 8)
+  for n in 0..100 {
+    expect sketch.to_bytes().size == 18 + min(3 * ranks_of(sketch).count(rank => rank > 0), 192)
+    sketch.add("{n}")
+  }
+
+  expect sketch.is_dense()
+}
+
+test "a saved sketch needs its key, and doesn't hold it" {
+  bytes = sketch_of(0, 10, 8, test_key(1)).to_bytes()
+  expect Sketch.from_bytes(test_key(2), bytes) fails :different_key
+  expect not bytes.contains(secret(1)[..8]) and not bytes.contains(secret(1)[8..])
+}
+
+test "bytes that are cut short, added to or changed in any bit are refused" {
+  key = test_key()
+  bytes = sketch_of(0, each(0, 6, 100), 6).to_bytes()
+  for size in 0..bytes.size { expect Sketch.from_bytes(key, bytes[..size]) fails _ }
+  expect Sketch.from_bytes(key, bytes + [0, 0, 0]) fails :damaged
+
+  for bit in 0..8 * bytes.size {
+    var changed = copy bytes
+    changed[bit / 8] ^= u8(1) << (bit % 8)
+    expect Sketch.from_bytes(key, changed) fails _
+  }
+}

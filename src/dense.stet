@@ -87,6 +87,14 @@ inline fn max_bytes(a: u64, b: u64) -> u64 {
   b ^ ((a ^ b) & mask)
 }
 
+pub simd fn highest(ranks: [u8]) -> u8 {
+  claim every rank in ranks { rank <= result }
+
+  var found = u8(0)
+  for rank in ranks { found = max(found, rank) }
+  found
+}
+
 pub fn histogram(ranks: [u8]) -> Histogram {
   proved require ranks.size % 4 == 0, are_ranks(ranks)
 

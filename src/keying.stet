@@ -25,5 +25,10 @@ pub fn Key.new(secret: [u8]) -> Key fails WrongKeySize {
   key
 }
 
-// This isn't a method, so that the package's users, who can have a Key, don't get it too.
+// The functions below aren't methods, so that the package's users don't get them with a Key.
+
 pub fn hash(key: Key, value: [u8]) -> u64 { siphash.siphash(key.secret, value) }
+
+// Tells keys apart in saved sketches. It's made by another variant of SipHash than `hash`, so that
+// it doesn't give away the hash of any value.
+pub fn id(key: Key) -> u64 { siphash.siphash13(key.secret, 0, "hll key id") }

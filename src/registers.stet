@@ -5,7 +5,7 @@ must not panic
 import ./dense
 import ./estimator { Histogram }
 import ./sparse { Sparse }
-import ./update { Index, Precision, Rank, Update, register_count }
+import ./update { Index, Precision, Rank, Update, max_rank, register_count }
 
 pub type Layout = sparse(Sparse) | dense(List<u8>)
 
@@ -25,6 +25,20 @@ pub fn Registers.new(precision: Precision) -> Registers {
   claim every index in 0..result.count() { result.rank(index) == 0 }
 
   Registers { precision, layout: :sparse(Sparse(precision)) }
+}
+
+// Returns none unless sparse registers could have just these updates, in this order.
+pub fn Registers.from_updates(precision: Precision, updates: [Update]) -> Registers? {
+  if updates.size > sparse_limit(precision) { return none }
+  Registers { precision, layout: :sparse(try Sparse.from_updates(precision, updates)) }
+}
+
+// Returns none if a rank is higher than any hash could give.
+pub fn Registers.from_ranks(precision: Precision, take ranks: List<u8>) -> Registers? {
+  require ranks.size == register_count(precision)
+
+  if dense.highest(ranks) > max_rank(precision) { return none }
+  Registers { precision, layout: :dense(ranks) }
 }
 
 pub fn Registers.count(self) -> Size { register_count(@precision) }

@@ -39,6 +39,34 @@ pub fn Sparse.new(precision: Precision) -> Sparse {
   Sparse { precision, pages: List.filled(page_count(precision), List<Update>()), size: 0 }
 }
 
+// Returns none unless the updates fit the precision, and their indexes rise.
+pub fn Sparse.from_updates(precision: Precision, updates: [Update]) -> Sparse? {
+  claim if result is some(list) { list.precision == precision and list.size == updates.size }
+
+  var pages = List.filled(page_count(precision), List<Update>()), previous = -1
+  for at, update in updates {
+    invariant every number, each in pages { is_page(each, number, precision) }
+    invariant every each in pages {
+      every earlier in each { earlier.index() <= previous }
+    }
+
+    invariant pages.sum(each => each.size) == at
+
+    if not update.fits(precision) or update.index() <= previous { return none }
+    pages[page_of(update.index())].push(update)
+    previous = update.index()
+  }
+
+  Sparse { precision, pages, size: updates.size }
+}
+
+// Visits the updates in order of their indexes.
+pub fn Sparse.each(self, visit: fn(Update)) {
+  for updates in @pages {
+    for update in updates { visit(update) }
+  }
+}
+
 pub fn Sparse.rank(self, index: Index) -> Rank {
   require index < register_count(@precision)
   claim result == rank_in(@pages[page_of(index)], index)
