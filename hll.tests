@@ -1,3 +1,4 @@
+import codec
 import siphash
 
 import ./helpers { ranks_of, secret, sketch_of, test_key }
@@ -148,4 +149,13 @@ test "bytes that are cut short, added to or changed in any bit are refused" {
     changed[bit / 8] ^= u8(1) << (bit % 8)
     expect Sketch.from_bytes(key, changed) fails _
   }
+}
+
+// These bytes came from a separate implementation, in Python. If they change, the sketches that
+// people have saved won't load, or won't merge with new ones.
+test "version 1's bytes stay the same" {
+  expect codec.hex(sketch_of(0, 3, 14).to_bytes())
+    == "484c4c010e001bd1c631aa5417b4c4a10243a30a01eb0edd6174ea"
+  expect codec.hex(sketch_of(0, 1000, 5).to_bytes())
+    == "484c4c0105011bd1c631aa5417b4859114859124854218c7711cc5411c06421c4661280671287a1be9ad"
 }
