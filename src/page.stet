@@ -48,8 +48,33 @@ pub fn raise(edit updates: List<Update>, update: Update) {
   }
 }
 
-// Returns a page with each register's higher rank.
-pub fn merged(left: [Update], right: [Update]) -> List<Update> {
+// Raises each register to the other page's.
+pub fn merge(edit updates: List<Update>, others: [Update]) {
+  proved require is_ordered(updates), is_ordered(others)
+  claim is_ordered(updates)
+  claim every update in updates { (old updates).has(update) or others.has(update) }
+  claim every index: Int {
+    rank_in(updates, index) == max(rank_in(old updates, index), rank_in(others, index))
+  }
+
+  // A search takes about as long as passing over 16 updates, so a few are quicker one at a time.
+  if 16 * others.size > updates.size {
+    updates = merged(updates, others)
+    return
+  }
+
+  for at, other in others {
+    invariant is_ordered(updates)
+    invariant every update in updates { (old updates).has(update) or others.has(update) }
+    invariant every index: Int {
+      rank_in(updates, index) == max(rank_in(old updates, index), rank_in(others[..at], index))
+    }
+
+    raise(edit updates, other)
+  }
+}
+
+fn merged(left: [Update], right: [Update]) -> List<Update> {
   proved require is_ordered(left), is_ordered(right)
   claim is_ordered(result), result.size <= left.size + right.size
   claim every update in result { left.has(update) or right.has(update) }

@@ -11,3 +11,14 @@ test "each register has the highest rank that it was given" (given: List<(FewInd
 
   expect updates.map(update => update.index()) == Set.of(given.map(pair => pair.0)).keys().sorted()
 }
+
+// With up to three others, they're merged one at a time, and with more, in one pass.
+test "a merge is like raising each of the other page's updates" (given: List<(u8, Rank)>) {
+  var others = List<Update>()
+  for (index, new_rank) in given { raise(edit others, Update(index, new_rank)) }
+
+  var updates = List.filled_by(60, n => Update(2 * n, 30)), expected = copy updates
+  merge(edit updates, others)
+  for other in others { raise(edit expected, other) }
+  expect updates == expected
+}

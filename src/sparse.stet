@@ -105,10 +105,10 @@ pub fn Sparse.merge(edit self, other: Sparse) {
       }
     }
 
-    if others.is_empty() { continue }
-    updates = page.merged(@pages[number], others)
-    @size += updates.size - @pages[number].size
-    @pages[number] = updates
+    edit updates = @pages[number]
+    size_before = updates.size
+    page.merge(edit updates, others)
+    @size += updates.size - size_before
   }
 }
 
