@@ -55,3 +55,19 @@ test "the smallest sketch is right on average" {
 
   expect (total / F64(trials * n) - 1.0).abs() < 0.015
 }
+
+// Loaded bytes can hold registers that real values would almost never give.
+test "any registers give a number, which raising one of them never lowers" (
+  given: [u8; 16],
+  raised: u8,
+) {
+  var counts = [0; 64]
+  for byte in given { counts[byte % 62] += 1 }
+  before = estimate(counts, 4)
+  expect before >= 0.0
+
+  rank = given[0] % 62
+  counts[rank] -= 1
+  counts[max(rank, raised % 62)] += 1
+  expect estimate(counts, 4) >= before
+}
