@@ -12,3 +12,10 @@
 4. Sketches with different keys or precisions are never mixed, and a merge that's refused changes nothing.
 5. A sketch that I saved loads as it was. Bytes that are damaged, or were saved under another key, are refused, and never crash my program.
 6. The estimate is close to the true count, and values that were chosen without my key can't inflate it.
+
+## Other rules that a user would notice
+- Values are compared as bytes. "Ann" and "ann" are two values, the empty value counts as one, and text is the same value as its UTF-8 bytes.
+- A dense sketch never turns sparse again, and merging one into a sparse sketch makes that dense too.
+- Sketches of the same values save as the same bytes, in whatever order they were added or merged, unless `make_dense` was called.
+- The estimate is 0 for an empty sketch. It's infinite if every register has the highest rank, which takes some 2^64 values, or forged bytes.
+- Loading refuses what saving could never write, such as updates out of order or bytes after the checksum, as `:damaged`.
