@@ -13,8 +13,6 @@ pub fn sparse_and_dense_agree(
   var sparse = Sketch(key, precision), dense = Sketch(key, precision)
   dense.make_dense()
   for value in values {
-    invariant sparse.agrees_with(dense)
-
     sparse.add(value)
     dense.add(value)
   }
@@ -58,15 +56,10 @@ pub fn merging_is_like_adding(
   claim succeeds and result
 
   var first_shard = Sketch(key, precision), second_shard = Sketch(key, precision)
-  for value in first {
-    invariant first_shard.matches(second_shard)
-
-    first_shard.add(value)
-  }
+  for value in first { first_shard.add(value) }
 
   var whole = copy first_shard
   for value in second {
-    invariant whole.matches(first_shard), whole.matches(second_shard)
     invariant every index in 0..whole.register_count() {
       whole.register(index) == max(first_shard.register(index), second_shard.register(index))
     }

@@ -24,13 +24,7 @@ pub fn raise_all(edit ranks: [u8], updates: [Update]) {
     ranks[index] == max(Int((old ranks)[index]), rank_in(updates, index))
   }
 
-  for at, update in updates {
-    invariant every index in 0..ranks.size {
-      ranks[index] == max(Int((old ranks)[index]), rank_in(updates[..at], index))
-    }
-
-    raise(edit ranks, update)
-  }
+  for update in updates { raise(edit ranks, update) }
 }
 
 // Merges one register at a time. It's the definition that `merge` is proved against.
@@ -47,10 +41,8 @@ pub simd fn merge(edit ranks: [u8], others: [u8]) {
   proved require ranks.size % 8 == 0, are_ranks(ranks), are_ranks(others)
   claim same as plain_merge
 
-  spec before = ranks
   for word in 0..ranks.size / 8 {
     invariant ranks == plain_merge.after(8 * word).ranks
-    invariant every i in 8 * word..ranks.size { ranks[i] == before[i] }
 
     at = 8 * word
     spec start = ranks
@@ -80,8 +72,7 @@ inline fn max_bytes(a: u64, b: u64) -> u64 {
     every k in 0..8 { byte_of(result, k) == max(byte_of(a, k), byte_of(b, k)) }
   } by bits
 
-  // Each byte borrows from its own high bit, which so stays set just where a's byte is at least
-  // b's.
+  // A byte can only borrow from its own high bit, so that stays set where a's byte is at least b's.
   a_wins = ((a | high_bits) -% b) & high_bits
   mask = a_wins -% (a_wins >> 7)
   b ^ ((a ^ b) & mask)

@@ -63,15 +63,7 @@ pub fn merge(edit updates: List<Update>, others: [Update]) {
     return
   }
 
-  for at, other in others {
-    invariant is_ordered(updates)
-    invariant every update in updates { (old updates).has(update) or others.has(update) }
-    invariant every index: Int {
-      rank_in(updates, index) == max(rank_in(old updates, index), rank_in(others[..at], index))
-    }
-
-    raise(edit updates, other)
-  }
+  for other in others { raise(edit updates, other) }
 }
 
 fn merged(left: [Update], right: [Update]) -> List<Update> {
@@ -85,8 +77,7 @@ fn merged(left: [Update], right: [Update]) -> List<Update> {
   var out = List<Update>(), i: Size = 0, j: Size = 0
   out.reserve_exact(left.size + right.size)
   while i < left.size and j < right.size {
-    invariant is_ordered(out), out.size <= i + j
-    invariant every update in out { left.has(update) or right.has(update) }
+    // `out` is the merge of what has been read, and all that's unread comes after it.
     invariant precedes(out, left[i..]), precedes(out, right[j..])
     invariant every index: Int {
       rank_in(out, index) == max(rank_in(left[..i], index), rank_in(right[..j], index))

@@ -44,13 +44,10 @@ pub fn Sparse.from_updates(precision: Precision, updates: [Update]) -> Sparse? {
   claim if result is some(list) { list.precision == precision and list.size == updates.size }
 
   var pages = List.filled(page_count(precision), List<Update>()), previous = -1
-  for at, update in updates {
-    invariant every number, each in pages { is_page(each, number, precision) }
+  for update in updates {
     invariant every each in pages {
       every earlier in each { earlier.index() <= previous }
     }
-
-    invariant pages.sum(each => each.size) == at
 
     if not update.fits(precision) or update.index() <= previous { return none }
     pages[page_of(update.index())].push(update)
@@ -134,8 +131,6 @@ pub fn Sparse.merge_into(self, edit ranks: [u8]) {
 pub fn Sparse.histogram(self) -> Histogram {
   var counts = [0; 64]
   for number, updates in @pages {
-    invariant every count in counts { count <= @pages[..number].sum(earlier => earlier.size) }
-
     for at, update in updates {
       invariant every count in counts {
         count <= @pages[..number].sum(earlier => earlier.size) + at
