@@ -159,3 +159,12 @@ test "version 1's bytes stay the same" {
   expect codec.hex(sketch_of(0, 1000, 5).to_bytes())
     == "484c4c0105011bd1c631aa5417b4859114859124854218c7711cc5411c06421c4661280671287a1be9ad"
 }
+
+test "a default sketch merges with one that version 1 saved by default" {
+  saved =
+    codec.from_hex("484c4c010e001bd1c631aa5417b4c4a10243a30a01eb0edd6174ea") else panic("it's hex")
+
+  var sketch = Sketch(test_key())
+  sketch.merge(Sketch.from_bytes(test_key(), saved))
+  expect sketch == sketch_of(0, 3, 14)
+}

@@ -2,6 +2,9 @@
 // line, so the package's users can't import it.
 import ./hll { Key, Precision, Sketch }
 
+// With any other default, new shards wouldn't merge with the sketches that people have saved.
+pub proof fn default_precision_is_14(key: Key) { claim Sketch(key).precision() == 14 }
+
 // One sketch starts sparse, and may turn dense on the way. The other is dense from the start.
 pub fn sparse_and_dense_agree(
   key: Key,
