@@ -13,7 +13,7 @@ import ./src/estimator
 import ./src/format
 import ./src/keying
 import ./src/registers { Registers }
-import ./src/update { Update }
+import ./src/update { Update, index_of, rank_of }
 
 // A sketch has 2^precision registers, and a standard error of about 1.04 / sqrt(2^precision).
 pub type Precision = update.Precision
@@ -45,12 +45,17 @@ pub fn Sketch.new(key: Key, precision: Precision = 14) -> Sketch {
 
 // Counts a value, which can be text or bytes. Adding it again changes nothing.
 pub fn Sketch.add(edit self, value: [u8]) {
-  spec change = Update.from_hash(keying.hash(old @key, value), (old self).precision())
+  spec hash = keying.hash(old @key, value)
 
   claim @matches(old self)
   claim if (old self).is_dense() { @is_dense() }
   claim every index in 0..@register_count() {
-    @register(index) == change.applied_to(index, (old self).register(index))
+    @register(index)
+      == if index == index_of(hash, @precision()) {
+        max(Int((old self).register(index)), rank_of(hash, @precision()))
+      } else {
+        Int((old self).register(index))
+      }
   }
 
   @registers.raise(Update.from_hash(keying.hash(@key, value), @precision()))

@@ -40,12 +40,22 @@ pub spec fn Update.applied_to(self, index: Int, rank: Int) -> Int {
   if index == @index() { max(rank, Int(@rank())) } else { rank }
 }
 
-// The hash's top bits are the index. The rank is the position of the first 1 among the rest,
-// counting from 1, or one past their end if they're all 0.
+// A hash's top bits choose its register.
+pub spec fn index_of(hash: u64, precision: Precision) -> Int { Int(hash >> (64 - precision)) }
+
+// A hash's rank is the position of the first 1 among the rest of its bits, counting from 1, or one
+// past their end if they're all 0.
+pub spec fn rank_of(hash: u64, precision: Precision) -> Int {
+  rest = hash & (u64.max_value() >> precision)
+  65 - precision - rest.bit_width()
+}
+
 pub fn Update.from_hash(hash: u64, precision: Precision) -> Update {
   claim result.index() < 1 << precision
   claim 1 <= result.rank() <= 65 - precision
   claim result.fits(precision)
+  claim result.index() == index_of(hash, precision)
+  claim result.rank() == rank_of(hash, precision) by { cases precision }
 
   // The extra 1 just past the hash's last bit stops the count of zeros there.
   rest = (hash <<% precision) | (u64(1) << (precision - 1))
