@@ -48,7 +48,7 @@ pub fn Sketch.add(edit self, value: [u8]) {
   spec hash = keying.hash(old @key, value)
 
   claim @matches(old self)
-  claim if (old self).is_dense() { @is_dense() }
+  claim @is_dense() == ((old self).is_dense() or @is_crowded())
   claim every index in 0..@register_count() {
     @register(index)
       == if index == index_of(hash, @precision()) {
@@ -70,6 +70,10 @@ pub fn Sketch.merge(edit self, other: Sketch) fails MergeError {
   claim fails == not (old self).matches(other)
   claim if fails { identical(self, old self) }
   claim @matches(old self)
+  claim if succeeds {
+    @is_dense() == ((old self).is_dense() or other.is_dense() or @is_crowded())
+  }
+
   claim if succeeds {
     every index in 0..@register_count() {
       @register(index) == max((old self).register(index), other.register(index))
@@ -116,6 +120,9 @@ pub fn Sketch.register(self, index: Int) -> u8 {
 
   @registers.rank(index)
 }
+
+// Whether more than a quarter of the registers are set, which is too many for a sparse sketch.
+pub spec fn Sketch.is_crowded(self) -> Bool { @registers.is_crowded() }
 
 // Whether two sketches have the same key and precision.
 pub spec fn Sketch.matches(self, other: Sketch) -> Bool {

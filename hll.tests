@@ -65,6 +65,17 @@ test "merging shards gives the sketch of all their values" {
   expect forward == whole
 }
 
+test "a merge with a dense sketch is dense, however few registers are set" {
+  sparse = sketch_of(0, 2, 8)
+  var dense = sketch_of(2, each(2, 3), 8)
+  dense.make_dense()
+
+  var forward = copy sparse, backward = copy dense
+  forward.merge(dense)
+  backward.merge(sparse)
+  expect forward.is_dense() and forward == backward
+}
+
 test "sketches that don't match are refused, and nothing changes" {
   var sketch = sketch_of(0, 10, 8)
   expect sketch.merge(sketch_of(10, 20, 8, test_key(1))) fails :different_key

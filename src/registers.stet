@@ -43,6 +43,20 @@ pub fn Registers.from_ranks(precision: Precision, take ranks: List<u8>) -> Regis
 
 pub fn Registers.count(self) -> Size { register_count(@precision) }
 
+// Every register's rank, however they're stored.
+pub spec fn Registers.ranks(self) -> [u8] {
+  claim result.size == @count()
+  claim every index, rank in result { rank == @rank(index) }
+
+  match @layout {
+    :sparse(list) => list.ranks()
+    :dense(ranks) => ranks
+  }
+}
+
+// Whether more than a quarter of the registers are set.
+pub spec fn Registers.is_crowded(self) -> Bool { 4 * @ranks().count(rank => rank > 0) > @count() }
+
 pub fn Registers.is_dense(self) -> Bool { @layout is :dense(_) }
 
 pub fn Registers.rank(self, index: Index) -> Rank {
@@ -66,7 +80,7 @@ pub fn Registers.histogram(self) -> Histogram {
 pub fn Registers.raise(edit self, update: Update) {
   require update.fits(@precision)
   claim @precision == old @precision
-  claim if (old self).is_dense() { @is_dense() }
+  claim @is_dense() == ((old self).is_dense() or @is_crowded())
   claim every index in 0..@count() {
     @rank(index) == update.applied_to(index, (old self).rank(index))
   }
@@ -75,6 +89,7 @@ pub fn Registers.raise(edit self, update: Update) {
     :dense(ranks) => dense.raise(edit ranks, update)
     :sparse(list) => {
       list.raise(update)
+      proof sparse.size_counts_set_registers(list)
       if list.size > sparse_limit(@precision) { @layout = :dense(to_dense(list)) }
     }
   }
@@ -84,6 +99,7 @@ pub fn Registers.raise(edit self, update: Update) {
 pub fn Registers.merge(edit self, other: Registers) {
   require other.precision == @precision
   claim @precision == old @precision
+  claim @is_dense() == ((old self).is_dense() or other.is_dense() or @is_crowded())
   claim every index in 0..@count() {
     @rank(index) == max((old self).rank(index), other.rank(index))
   }
@@ -93,6 +109,7 @@ pub fn Registers.merge(edit self, other: Registers) {
     :sparse(list) => match other.layout {
       :sparse(other_list) => {
         list.merge(other_list)
+        proof sparse.size_counts_set_registers(list)
         if list.size > sparse_limit(@precision) { @layout = :dense(to_dense(list)) }
       }
       :dense(other_ranks) => {
@@ -124,6 +141,7 @@ pub fn Registers.make_dense(edit self) {
 
 fn to_dense(list: Sparse) -> List<u8> {
   claim result.size == register_count(list.precision)
+  claim result == list.ranks()
   claim every index, rank in result { rank == list.rank(index) }
 
   var ranks = List.filled(register_count(list.precision), u8(0))

@@ -14,6 +14,18 @@ test "they turn dense on the first update that the list has no room for" {
   expect [0, 1, 2, 4, 4 * limit - 4].map(index => registers.rank(index)) == [3, 7, 0, 2, 2]
 }
 
+test "a merge turns them dense only if the joined list has no room" {
+  precision = each(4, 13)
+  limit = (1 << precision) / 4
+  extra = each(0, 1)
+  var first = Registers(precision), second = Registers(precision)
+  for n in 0..limit - 1 { first.raise(Update(3 * n, 1)) }
+  for n in 1 + extra..limit + extra { second.raise(Update(3 * n, 2)) }
+
+  first.merge(second)
+  expect first.is_dense() == (extra == 1)
+}
+
 test "the histogram counts the registers of each rank" (hashes: List<u64>, is_dense: Bool) {
   var registers = Registers(6)
   if is_dense { registers.make_dense() }

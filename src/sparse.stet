@@ -3,6 +3,8 @@
 // The list is cut into pages by index, so that an insert only moves the rest of its page. In one
 // piece, filling it at the highest precision takes over ten times as long.
 
+part proofs/sparse
+
 must not panic
 
 import ./dense
@@ -24,6 +26,22 @@ pub type Sparse {
 spec fn is_page(updates: [Update], number: Int, precision: Precision) -> Bool {
   is_ordered(updates)
     and every update in updates { update.fits(precision) and page_of(update.index()) == number }
+}
+
+// The whole list, as if it weren't cut into pages.
+pub spec fn Sparse.updates(self) -> [Update] { joined(@pages) }
+
+spec fn joined(pages: [List<Update>]) -> [Update] {
+  last = pages.last() else return []
+  joined(pages[..pages.size - 1]) + last
+}
+
+// The dense registers that the list stands for.
+pub spec fn Sparse.ranks(self) -> [u8] {
+  claim result.size == register_count(@precision)
+  claim every index, rank in result { rank == @rank(index) } by { lists_its_registers(self) }
+
+  range_list(0, register_count(@precision)).map(index => u8(rank_in(@updates(), index)))
 }
 
 fn page_count(precision: Precision) -> Size {

@@ -1,0 +1,47 @@
+// Lemmas that relate the pages of a sparse list to the registers that it stands for.
+
+part of sparse
+
+// The pages join up into one sorted list, with an update for each register that's set.
+pub proof fn lists_its_registers(list: Sparse) {
+  claim list.updates().size == list.size, is_ordered(list.updates())
+  claim every update in list.updates() { update.fits(list.precision) }
+  claim every index in 0..register_count(list.precision) {
+    list.rank(index) == rank_in(list.updates(), index)
+  }
+
+  pages_join_up(list.pages, list.precision)
+}
+
+proof fn pages_join_up(pages: [List<Update>], precision: Precision) {
+  require every number, updates in pages { is_page(updates, number, precision) }
+  claim joined(pages).size == pages.sum(updates => updates.size), is_ordered(joined(pages))
+  claim every update in joined(pages) {
+    update.fits(precision) and page_of(update.index()) < pages.size
+  }
+
+  claim every index: Index {
+    rank_in(joined(pages), index)
+      == if page_of(index) < pages.size { rank_in(pages[page_of(index)], index) } else { 0 }
+  }
+
+  if pages.size > 0 { pages_join_up(pages[..pages.size - 1], precision) }
+}
+
+pub proof fn size_counts_set_registers(list: Sparse) {
+  claim list.size == list.ranks().count(rank => rank > 0)
+
+  lists_its_registers(list)
+  updates_count_registers(list.updates(), list.ranks())
+}
+
+proof fn updates_count_registers(updates: [Update], ranks: [u8]) {
+  require is_ordered(updates)
+  require every update in updates { update.index() < ranks.size and update.rank() > 0 }
+  require every index, rank in ranks { rank == rank_in(updates, index) }
+  claim ranks.count(rank => rank > 0) == updates.size
+
+  if updates.last() is some(last) {
+    updates_count_registers(updates[..updates.size - 1], ranks.with_item_at(last.index(), 0))
+  }
+}
