@@ -7,6 +7,8 @@
 
 pub module
 
+part src/proofs/sketch
+
 must not panic
 
 import ./src/estimator

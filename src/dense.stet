@@ -2,7 +2,7 @@
 
 must not panic
 
-import ./estimator { Histogram }
+import ./estimator { Histogram, is_histogram }
 import ./page { rank_in }
 import ./update { Update }
 
@@ -88,12 +88,18 @@ pub simd fn highest(ranks: [u8]) -> u8 {
 
 pub fn histogram(ranks: [u8]) -> Histogram {
   proved require ranks.size % 4 == 0, are_ranks(ranks)
+  claim is_histogram(result, ranks)
 
   // Neighbors often have the same rank, so with one table each count would wait for the last.
   var tables = [[0; 64]; 4]
   for group in 0..ranks.size / 4 {
     invariant every k in 0..4 {
       every count in tables[k] { 0 <= count <= group }
+    }
+
+    invariant every rank in 0..64 {
+      tables[0][rank] + tables[1][rank] + tables[2][rank] + tables[3][rank]
+        == ranks[..4 * group].count(each => each == rank)
     }
 
     for k in 0..4 { tables[k][ranks[4 * group + k]] += 1 }

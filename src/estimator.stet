@@ -10,6 +10,10 @@ import ./update { Precision, max_rank, register_count }
 // How many registers have each rank, where rank 0 is for those that aren't set.
 pub type Histogram = [Int; 64]
 
+pub spec fn is_histogram(counts: Histogram, ranks: [u8]) -> Bool {
+  every rank in 0..64 { counts[rank] == ranks.count(each => each == rank) }
+}
+
 // Both of the series below converge to an F64's precision in fewer terms than this.
 const max_terms = 64
 

@@ -3,7 +3,7 @@
 must not panic
 
 import ./dense
-import ./estimator { Histogram }
+import ./estimator { Histogram, is_histogram }
 import ./sparse { Sparse }
 import ./update { Index, Precision, Rank, Update, max_rank, register_count }
 
@@ -70,6 +70,8 @@ pub fn Registers.rank(self, index: Index) -> Rank {
 }
 
 pub fn Registers.histogram(self) -> Histogram {
+  claim is_histogram(result, @ranks())
+
   match @layout {
     :sparse(list) => list.histogram()
     :dense(ranks) => dense.histogram(ranks)

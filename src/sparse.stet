@@ -8,7 +8,7 @@ part proofs/sparse
 must not panic
 
 import ./dense
-import ./estimator { Histogram }
+import ./estimator { Histogram, is_histogram }
 import ./page { is_ordered, rank_in }
 import ./update { Index, Precision, Rank, Update, register_count }
 
@@ -147,17 +147,30 @@ pub fn Sparse.merge_into(self, edit ranks: [u8]) {
 }
 
 pub fn Sparse.histogram(self) -> Histogram {
+  claim is_histogram(result, @ranks())
+
   var counts = [0; 64]
   for number, updates in @pages {
+    invariant every rank in 0..64 {
+      counts[rank] == joined(@pages[..number]).count(each => each.rank() == rank)
+    }
+
     for at, update in updates {
       invariant every count in counts {
         count <= @pages[..number].sum(earlier => earlier.size) + at
+      }
+
+      invariant every rank in 0..64 {
+        counts[rank]
+          == (joined(@pages[..number]) + updates[..at]).count(each => each.rank() == rank)
       }
 
       counts[update.rank()] += 1
     }
   }
 
+  proof lists_its_registers(self)
+  proof updates_count_registers(@updates(), @ranks())
   counts[0] = register_count(@precision) - @size
   counts
 }

@@ -40,6 +40,14 @@ proof fn updates_count_registers(updates: [Update], ranks: [u8]) {
   require every update in updates { update.index() < ranks.size and update.rank() > 0 }
   require every index, rank in ranks { rank == rank_in(updates, index) }
   claim ranks.count(rank => rank > 0) == updates.size
+  claim every rank in 0..64 {
+    ranks.count(each => each == rank)
+      == if rank == 0 {
+        ranks.size - updates.size
+      } else {
+        updates.count(each => each.rank() == rank)
+      }
+  }
 
   if updates.last() is some(last) {
     updates_count_registers(updates[..updates.size - 1], ranks.with_item_at(last.index(), 0))
