@@ -7,7 +7,7 @@
 
 pub module
 
-part src/proofs/sketch
+part src/proofs/order, src/proofs/sketch
 
 must not panic
 

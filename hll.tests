@@ -29,6 +29,55 @@ test "a sketch has the textbook's registers" (
   }
 }
 
+type Shard = Int where 0 <= it < 3
+type Step = add(Shard, u8, u8) | merge(Shard, Shard) | reload(Shard) | make_dense(Shard)
+
+test "shards agree with plain arrays through any adds, merges and saves" (
+  precision: LowPrecision,
+  steps: List<Step>,
+) {
+  key = test_key()
+  var shards = List.filled(3, Sketch(key, precision))
+  var models = List.filled(3, List.filled(1 << precision, u8(0))), was_made_dense = [false; 3]
+  for step in steps {
+    match step {
+      :add(to, first, count) => for n in 0..count % 8 {
+        shards[to].add([first +% u8(n)])
+        model_add(edit models[to], precision, 0, [first +% u8(n)])
+      }
+      :merge(to, from) => {
+        shards[to].merge(shards[from])
+        models[to] = List.filled_by(1 << precision, i => max(models[to][i], models[from][i]))
+        was_made_dense[to] = was_made_dense[to] or was_made_dense[from]
+      }
+      :reload(at) => shards[at] = Sketch.from_bytes(key, shards[at].to_bytes())
+      :make_dense(at) => {
+        shards[at].make_dense()
+        was_made_dense[at] = true
+      }
+    }
+
+    for at, model in models {
+      is_crowded = 4 * model.count(rank => rank > 0) > model.size
+      expect ranks_of(shards[at]) == model
+      expect shards[at].is_dense() == (was_made_dense[at] or is_crowded)
+    }
+  }
+}
+
+test "the same values save as the same bytes, in any order and from any shards" (
+  precision: LowPrecision,
+  sent: List<(Shard, u8)>,
+) {
+  var whole = Sketch(test_key(), precision), shards = List.filled(3, Sketch(test_key(), precision))
+  for (_, value) in sent { whole.add([value]) }
+  for (to, value) in sent.reversed() { shards[to].add([value]) }
+
+  var merged = Sketch(test_key(), precision)
+  for shard in shards { merged.merge(shard) }
+  expect merged.to_bytes() == whole.to_bytes()
+}
+
 test "sparse and dense sketches of the same values agree" {
   precision = each(4, 12, 13, 18)
   count = each(0, 3, 1000, 3000)

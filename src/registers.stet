@@ -150,3 +150,13 @@ fn to_dense(list: Sparse) -> List<u8> {
   list.merge_into(edit ranks)
   ranks
 }
+
+// There's only one way to store some ranks in each layout.
+pub proof fn same_ranks_same_registers(a: Registers, b: Registers) {
+  require a.precision == b.precision, a.is_dense() == b.is_dense(), a.ranks() == b.ranks()
+  claim identical(a, b)
+
+  if a.layout is :sparse(first) and b.layout is :sparse(second) {
+    sparse.same_ranks_same_list(first, second)
+  }
+}

@@ -10,3 +10,13 @@ pub proof fn estimate_ignores_storage(a: Sketch, b: Sketch) {
   prove a.registers.ranks() == b.registers.ranks()
   prove a.registers.histogram() == b.registers.histogram()
 }
+
+// Two sketches that agree, and are stored the same way, differ in nothing.
+proof fn agreeing_sketches_are_identical(a: Sketch, b: Sketch) {
+  require a.agrees_with(b), a.is_dense() == b.is_dense()
+  claim identical(a, b)
+
+  prove a.registers.ranks() == b.registers.ranks()
+
+  registers.same_ranks_same_registers(a.registers, b.registers)
+}
