@@ -88,7 +88,11 @@ pub fn Sketch.merge(edit self, other: Sketch) fails MergeError {
 }
 
 // Returns the sketch's saved form, which has an id for its key, but not the key.
-pub fn Sketch.to_bytes(self) -> List<u8> { format.encode(@registers, keying.id(@key)) }
+pub fn Sketch.to_bytes(self) -> List<u8> {
+  claim @is_saved_as(result)
+
+  format.encode(@registers, keying.id(@key))
+}
 
 // Loads what `to_bytes` returned. It needs the key that the sketch was made with.
 pub fn Sketch.from_bytes(key: Key, bytes: [u8]) -> Sketch fails LoadError {
@@ -125,6 +129,11 @@ pub fn Sketch.register(self, index: Int) -> u8 {
 
 // Whether more than a quarter of the registers are set, which is too many for a sparse sketch.
 pub spec fn Sketch.is_crowded(self) -> Bool { @registers.is_crowded() }
+
+// Whether the bytes are this sketch, in the format that's at the top of src/format.stet.
+pub spec fn Sketch.is_saved_as(self, bytes: [u8]) -> Bool {
+  format.is_saved_form(bytes, @registers, keying.id(@key))
+}
 
 // Whether two sketches have the same key and precision.
 pub spec fn Sketch.matches(self, other: Sketch) -> Bool {

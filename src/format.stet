@@ -15,6 +15,7 @@ import crc
 
 import ./packing
 import ./registers { Registers }
+import ./sparse { Sparse, joined }
 import ./update { Precision, Update, register_count }
 
 const magic = "HLL"
@@ -40,7 +41,40 @@ LoadError is Shown {
   }
 }
 
+// Whether the bytes are these registers, saved as the top of this file says. It spells out its own
+// numbers, so that a change to one of the constants above can't pass unnoticed.
+pub spec fn is_saved_form(bytes: [u8], registers: Registers, key_id: u64) -> Bool {
+  end = bytes.size - 4
+  end >= 14
+    and bytes[0] == 'H'
+    and bytes[1] == 'L'
+    and bytes[2] == 'L'
+    and bytes[3] == 1
+    and bytes[4] == registers.precision
+    and bytes[5] == Int(registers.is_dense())
+    and bytes.load_le64(6) == key_id
+    and is_body(bytes[14..end], registers)
+    and bytes.load_le32(end) == crc.crc32_of(0, bytes[..end])
+}
+
+spec fn is_body(body: [u8], registers: Registers) -> Bool {
+  match registers.layout {
+    :sparse(list) => body.size == 3 * list.size and holds_updates(body, 0, list.updates())
+    :dense(ranks) => 8 * body.size == 6 * ranks.size and packing.holds(body, 0, ranks)
+  }
+}
+
+// Whether the bytes from `start` on hold these updates.
+spec fn holds_updates(bytes: [u8], start: Int, updates: [Update]) -> Bool {
+  0 <= start <= bytes.size - 3 * updates.size and every n, update in updates {
+    bytes[start + 3 * n] + 256 * bytes[start + 3 * n + 1] + 65_536 * bytes[start + 3 * n + 2]
+      == 64 * update.index() + update.rank()
+  }
+}
+
 pub fn encode(registers: Registers, key_id: u64) -> List<u8> {
+  claim is_saved_form(result, registers, key_id)
+
   var out = copy magic.bytes
   out.extend([
     version,
@@ -50,12 +84,36 @@ pub fn encode(registers: Registers, key_id: u64) -> List<u8> {
   out.put_le64(key_id)
 
   match registers.layout {
-    :sparse(list) => list.each(update => out.extend(update.bits.le_bytes()[..update_size]))
+    :sparse(list) => put_updates(list, edit out)
     :dense(ranks) => packing.pack(ranks, edit out)
   }
 
+  spec unchecked = out
+  prove is_body(out[14..], registers)
   out.put_le32(crc.crc32(0, out))
+  prove out[..out.size - 4] == unchecked
+  prove out[14..out.size - 4] == unchecked[14..]
   out
+}
+
+fn put_updates(list: Sparse, edit out: List<u8>) {
+  claim out.size == old out.size + 3 * list.size, out[..old out.size] == old out
+  claim holds_updates(out, old out.size, list.updates())
+
+  proof sparse.lists_its_registers(list)
+  for number, updates in list.pages {
+    invariant out.size == old out.size + 3 * joined(list.pages[..number]).size,
+      out[..old out.size] == old out
+    invariant holds_updates(out, old out.size, joined(list.pages[..number]))
+
+    for at, update in updates {
+      invariant out.size == old out.size + 3 * (joined(list.pages[..number]).size + at),
+        out[..old out.size] == old out
+      invariant holds_updates(out, old out.size, joined(list.pages[..number]) + updates[..at])
+
+      out.extend(update.bits.le_bytes()[..update_size])
+    }
+  }
 }
 
 pub fn decode(bytes: [u8], key_id: u64) -> Registers fails LoadError {

@@ -16,7 +16,7 @@ const registers_per_page = 4096
 
 pub type Sparse {
   pub readonly precision: Precision,
-  pages: List<List<Update>>,
+  pub readonly pages: List<List<Update>>,
   pub readonly size: Size,
 }
   claim @pages.size == page_count(@precision)
@@ -31,7 +31,7 @@ spec fn is_page(updates: [Update], number: Int, precision: Precision) -> Bool {
 // The whole list, as if it weren't cut into pages.
 pub spec fn Sparse.updates(self) -> [Update] { joined(@pages) }
 
-spec fn joined(pages: [List<Update>]) -> [Update] {
+pub spec fn joined(pages: [List<Update>]) -> [Update] {
   last = pages.last() else return []
   joined(pages[..pages.size - 1]) + last
 }
@@ -73,13 +73,6 @@ pub fn Sparse.from_updates(precision: Precision, updates: [Update]) -> Sparse? {
   }
 
   Sparse { precision, pages, size: updates.size }
-}
-
-// Visits the updates in order of their indexes.
-pub fn Sparse.each(self, visit: fn(Update)) {
-  for updates in @pages {
-    for update in updates { visit(update) }
-  }
 }
 
 pub fn Sparse.rank(self, index: Index) -> Rank {
