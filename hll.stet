@@ -96,7 +96,10 @@ pub fn Sketch.to_bytes(self) -> List<u8> {
 
 // Loads what `to_bytes` returned. It needs the key that the sketch was made with.
 pub fn Sketch.from_bytes(key: Key, bytes: [u8]) -> Sketch fails LoadError {
-  claim if succeeds { result.key == key }
+  claim if succeeds { result.key == key and result.is_saved_as(bytes) }
+  claim every saved: Sketch {
+    if saved.key == key and saved.is_saved_as(bytes) { succeeds and identical(result, saved) }
+  }
 
   Sketch { key, registers: format.decode(bytes, keying.id(key)) }
 }

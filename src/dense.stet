@@ -80,6 +80,7 @@ inline fn max_bytes(a: u64, b: u64) -> u64 {
 
 pub simd fn highest(ranks: [u8]) -> u8 {
   claim every rank in ranks { rank <= result }
+  claim result == 0 or ranks.has(result)
 
   var found = u8(0)
   for rank in ranks { found = max(found, rank) }

@@ -9,6 +9,8 @@
 //             If dense, six bits for each register, lowest bit first
 //   4 bytes   the CRC-32 of all that comes before
 
+part proofs/format
+
 must not panic
 
 import crc
@@ -118,6 +120,10 @@ fn put_updates(list: Sparse, edit out: List<u8>) {
 
 pub fn decode(bytes: [u8], key_id: u64) -> Registers fails LoadError {
   claim if succeeds { bytes.le64(6) == key_id }
+  claim if succeeds { is_saved_form(bytes, result, key_id) }
+  claim every saved: Registers {
+    if is_saved_form(bytes, saved, key_id) { succeeds and identical(result, saved) }
+  }
 
   if not bytes.starts_with(magic) { fail :not_a_sketch }
 
@@ -129,22 +135,69 @@ pub fn decode(bytes: [u8], key_id: u64) -> Registers fails LoadError {
   if bytes.load_le64(6) != key_id { fail :different_key }
 
   // Anyone can work out a checksum, so the rest still has to be checked.
+  prove bytes[header_size..][..end - header_size] == bytes[14..end]
   decode_body(bytes[4], bytes[5], bytes[header_size..]) else fail :damaged
 }
 
 // `rest` has the checksum after the body, so the body's last numbers can be read as whole words.
 fn decode_body(precision_byte: u8, layout: u8, rest: [u8]) -> Registers? {
   require rest.size >= checksum_size
+  spec body = rest[..rest.size - checksum_size]
+  claim if result is some(loaded) {
+    is_described(loaded, precision_byte, layout) and is_body(body, loaded)
+  }
+
+  claim every saved: Registers {
+    if is_described(saved, precision_byte, layout) and is_body(body, saved) {
+      identical(result, some(saved))
+    }
+  }
 
   precision = try Precision.of(precision_byte)
   body_size = rest.size - checksum_size
   if layout == sparse_layout and body_size % update_size == 0 {
-    Registers.from_updates(precision, List.filled_by(body_size / update_size, n => {
-      Update { bits: rest.load_le32(update_size * n) & 0xff_ffff }
-    }))
+    updates = read_updates(rest, body_size / update_size)
+    prove holds_updates(body, 0, updates)
+    loaded = Registers.from_updates(precision, updates)
+    prove every saved: Registers {
+      if is_described(saved, precision_byte, layout) and is_body(body, saved) {
+        identical(loaded, some(saved))
+      }
+    } by {
+      if saved.layout is :sparse(list) {
+        sparse.lists_its_registers(list)
+        bytes_hold_one_list(body, updates, list.updates())
+        if loaded is some(made) and made.layout is :sparse(made_list) {
+          sparse.same_ranks_same_list(made_list, list)
+        }
+      }
+    }
+
+    loaded
   } else if layout == dense_layout and body_size == packing.packed_size(register_count(precision)) {
-    Registers.from_ranks(precision, packing.unpack(rest, register_count(precision)))
+    ranks = packing.unpack(rest, register_count(precision))
+    prove packing.holds(body, 0, ranks)
+    prove every saved: Registers {
+      if is_described(saved, precision_byte, layout) and is_body(body, saved) {
+        saved.layout is :dense(kept) and kept == ranks
+      }
+    } by {
+      if saved.layout is :dense(kept) { packing.bytes_hold_one_array(body, ranks, kept) }
+    }
+
+    Registers.from_ranks(precision, ranks)
   } else {
     none
   }
+}
+
+fn read_updates(rest: [u8], count: Size) -> List<Update> {
+  require update_size * count < rest.size
+  claim result.size == count, holds_updates(rest, 0, result)
+
+  List.filled_by(count, n => Update { bits: rest.load_le32(update_size * n) & 0xff_ffff })
+}
+
+spec fn is_described(registers: Registers, precision_byte: u8, layout: u8) -> Bool {
+  precision_byte == registers.precision and layout == Int(registers.is_dense())
 }

@@ -110,3 +110,14 @@ inline fn spread(bits: u64) -> u64 {
   pairs = (fours & 0x0000_0fff_0000_0fff) | ((fours & 0x00ff_f000_00ff_f000) << 4)
   (pairs & 0x003f_003f_003f_003f) | ((pairs & 0x0fc0_0fc0_0fc0_0fc0) << 2)
 }
+
+pub proof fn bytes_hold_one_array(bytes: [u8], a: [u8], b: [u8]) {
+  require a.size == b.size, a.size % 4 == 0, are_ranks(a), are_ranks(b)
+  require holds(bytes, 0, a), holds(bytes, 0, b)
+  claim a == b
+
+  prove every index in 0..a.size { a[index] == b[index] } by {
+    spec group = index / 4
+    prove holds_four(bytes, 3 * group, a, 4 * group) and holds_four(bytes, 3 * group, b, 4 * group)
+  }
+}

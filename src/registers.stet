@@ -29,6 +29,15 @@ pub fn Registers.new(precision: Precision) -> Registers {
 
 // Returns none unless sparse registers could have just these updates, in this order.
 pub fn Registers.from_updates(precision: Precision, updates: [Update]) -> Registers? {
+  claim (result is not none)
+    == (updates.size <= sparse_limit(precision) and sparse.are_sparse(updates, precision))
+  claim if result is some(made) {
+    made.precision == precision
+      and made.layout is :sparse(list)
+      and list.updates() == updates
+      and list.size == updates.size
+  }
+
   if updates.size > sparse_limit(precision) { return none }
   Registers { precision, layout: :sparse(try Sparse.from_updates(precision, updates)) }
 }
@@ -36,6 +45,10 @@ pub fn Registers.from_updates(precision: Precision, updates: [Update]) -> Regist
 // Returns none if a rank is higher than any hash could give.
 pub fn Registers.from_ranks(precision: Precision, take ranks: List<u8>) -> Registers? {
   require ranks.size == register_count(precision)
+  claim (result is not none) == every rank in old ranks { rank <= 65 - precision }
+  claim if result is some(made) {
+    made.precision == precision and made.layout is :dense(kept) and kept == old ranks
+  }
 
   if dense.highest(ranks) > max_rank(precision) { return none }
   Registers { precision, layout: :dense(ranks) }

@@ -57,17 +57,28 @@ pub fn Sparse.new(precision: Precision) -> Sparse {
   Sparse { precision, pages: List.filled(page_count(precision), List<Update>()), size: 0 }
 }
 
-// Returns none unless the updates fit the precision, and their indexes rise.
+// Whether the updates fit the precision, and their indexes rise.
+pub spec fn are_sparse(updates: [Update], precision: Precision) -> Bool {
+  is_ordered(updates) and every update in updates { update.fits(precision) }
+}
+
 pub fn Sparse.from_updates(precision: Precision, updates: [Update]) -> Sparse? {
   claim if result is some(list) { list.precision == precision and list.size == updates.size }
+  claim if result is some(list) { list.updates() == updates }
+  claim (result is not none) == are_sparse(updates, precision)
 
   var pages = List.filled(page_count(precision), List<Update>()), previous = -1
-  for update in updates {
+  proof empty_pages_join_to_nothing(pages)
+  for at, update in updates {
     invariant every each in pages {
       every earlier in each { earlier.index() <= previous }
     }
 
+    invariant joined(pages) == updates[..at], are_sparse(updates[..at], precision)
+    invariant previous == if at == 0 { -1 } else { updates[at - 1].index() }
+
     if not update.fits(precision) or update.index() <= previous { return none }
+    proof pushing_on_last_used_page(pages, page_of(update.index()), update)
     pages[page_of(update.index())].push(update)
     previous = update.index()
   }

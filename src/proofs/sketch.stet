@@ -20,3 +20,7 @@ proof fn agreeing_sketches_are_identical(a: Sketch, b: Sketch) {
 
   registers.same_ranks_same_registers(a.registers, b.registers)
 }
+
+pub proof fn a_saved_sketch_loads_as_it_was(sketch: Sketch) {
+  claim identical(Sketch.from_bytes(sketch.key, sketch.to_bytes()), sketch)
+}

@@ -74,3 +74,17 @@ pub proof fn same_ranks_same_list(a: Sparse, b: Sparse) {
     same_members_sorted(a.pages[number], b.pages[number], (x, y) => x.index() < y.index())
   }
 }
+
+proof fn empty_pages_join_to_nothing(pages: [List<Update>]) {
+  require every updates in pages { updates.size == 0 }
+  claim joined(pages).size == 0
+}
+
+proof fn pushing_on_last_used_page(pages: [List<Update>], number: Int, update: Update) {
+  require 0 <= number < pages.size, every later in number + 1..pages.size { pages[later].size == 0 }
+  claim joined(pages.with_item_at(number, pages[number] + [update])) == joined(pages) + [update]
+
+  if number < pages.size - 1 {
+    pushing_on_last_used_page(pages[..pages.size - 1], number, update)
+  }
+}
