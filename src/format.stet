@@ -56,7 +56,12 @@ pub spec fn is_saved_form(bytes: [u8], registers: Registers, key_id: u64) -> Boo
     and bytes[5] == Int(registers.is_dense())
     and bytes.load_le64(6) == key_id
     and is_body(bytes[14..end], registers)
-    and bytes.load_le32(end) == crc.crc32_of(0, bytes[..end])
+    and has_checksum(bytes)
+}
+
+pub spec fn has_checksum(bytes: [u8]) -> Bool {
+  end = bytes.size - 4
+  end >= 0 and bytes.load_le32(end) == crc.crc32_of(0, bytes[..end])
 }
 
 spec fn is_body(body: [u8], registers: Registers) -> Bool {

@@ -24,3 +24,16 @@ proof fn agreeing_sketches_are_identical(a: Sketch, b: Sketch) {
 pub proof fn a_saved_sketch_loads_as_it_was(sketch: Sketch) {
   claim identical(Sketch.from_bytes(sketch.key, sketch.to_bytes()), sketch)
 }
+
+pub proof fn a_changed_byte_is_refused(sketch: Sketch, bytes: [u8], at: Int, byte: u8, key: Key) {
+  require sketch.is_saved_as(bytes), 0 <= at < bytes.size, byte != bytes[at]
+  claim Sketch.from_bytes(key, bytes.with_item_at(at, byte)) fails _
+
+  format.a_changed_byte_shows(bytes, at, byte)
+}
+
+// Two keys have the same id by a chance of 1 in 2^64, so this can't be said of every other key.
+pub proof fn another_key_is_refused(sketch: Sketch, key: Key) {
+  require keying.id(key) != keying.id(sketch.key)
+  claim Sketch.from_bytes(key, sketch.to_bytes()) fails :different_key
+}
