@@ -154,6 +154,25 @@ test "the estimate stays within four standard errors as a sketch fills" {
   }
 }
 
+// A bound on each estimate would miss errors that are a little too large on the whole.
+test "over many keys, the estimate is unbiased and has the stated standard error" {
+  count = each(100, 2000)
+  errors = List.filled_by(200, seed => {
+    sketch_of(0, count, 8, test_key(u64(seed))).estimate() / F64(count) - 1.0
+  })
+
+  var total = 0.0, squares = 0.0
+  for error in errors {
+    total += error
+    squares += error * error
+  }
+
+  // Each tolerance is three times the sampling error of 200 keys.
+  standard_error = 1.04 / 16.0
+  expect (total / 200.0).abs() < 0.21 * standard_error
+  expect (squares / 200.0).sqrt() < 1.15 * standard_error
+}
+
 test "values that were crafted for one key don't inflate the count under another" {
   // The attacker keeps only the values that land with a high rank under the key that they guessed.
   guess = test_key(1)
@@ -218,6 +237,12 @@ test "version 1's bytes stay the same" {
     == "484c4c010e001bd1c631aa5417b4c4a10243a30a01eb0edd6174ea"
   expect codec.hex(sketch_of(0, 1000, 5).to_bytes())
     == "484c4c0105011bd1c631aa5417b4859114859124854218c7711cc5411c06421c4661280671287a1be9ad"
+}
+
+// The same Python implementation as in src/estimator.tests read these from the bytes above.
+test "version 1's sketches give the same estimates" {
+  expect (sketch_of(0, 3, 14).estimate() - 3.0001879532642).abs() < 1e-11
+  expect (sketch_of(0, 1000, 5).estimate() - 1148.68944503973).abs() < 1e-9
 }
 
 test "a default sketch merges with one that version 1 saved by default" {

@@ -23,6 +23,25 @@ test "counts up to 2^64 are recovered from their expected registers" {
   expect (estimate(counts, 18) / n - 1.0).abs() < 0.001
 }
 
+// Sampling error hides a small slip in the formula from the other tests. These answers came from
+// a separate implementation, in Python, that sums each series to 60 digits.
+test "estimates match the formula to twelve digits" {
+  cases: List<(Precision, List<(Int, Int)>, F64)> = [
+    (4, [(0, 15), (1, 1)], 0.99818227696652),
+    (4, [(0, 6), (1, 5), (2, 3), (5, 2)], 14.3388596871685),
+    (4, [(5, 4), (6, 8), (9, 4)], 671.024044766648),
+    (4, [(59, 2), (60, 5), (61, 9)], 1.71345106228434e19),
+    (18, [(0, 262_143), (3, 1)], 0.999993646934047),
+    (18, [(46, 1), (47, 262_143)], 2.30152181301524e20),
+  ]
+
+  for (precision, ranks, expected) in cases {
+    var counts = [0; 64]
+    for (rank, count) in ranks { counts[rank] = count }
+    expect (estimate(counts, precision) / expected - 1.0).abs() < 1e-12
+  }
+}
+
 test "empty registers give 0, and full ones infinity" {
   precision = each(4..=18)
   var empty = [0; 64], full = [0; 64]
