@@ -217,16 +217,33 @@ test "a saved sketch needs its key, and doesn't hold it" {
   expect not bytes.contains(secret(1)[..8]) and not bytes.contains(secret(1)[8..])
 }
 
+fn load_error(key: Key, bytes: [u8]) -> LoadError? {
+  _ = Sketch.from_bytes(key, bytes) catch e { return e }
+  none
+}
+
 test "bytes that are cut short, added to or changed in any bit are refused" {
   key = test_key()
   bytes = sketch_of(0, each(0, 6, 100), 6).to_bytes()
-  for size in 0..bytes.size { expect Sketch.from_bytes(key, bytes[..size]) fails _ }
+  for size in 0..3 {
+    expect Sketch.from_bytes(key, bytes[..size]) fails :not_a_sketch
+  }
+
+  for size in 3..bytes.size { expect Sketch.from_bytes(key, bytes[..size]) fails :damaged }
   expect Sketch.from_bytes(key, bytes + [0, 0, 0]) fails :damaged
 
   for bit in 0..8 * bytes.size {
     var changed = copy bytes
     changed[bit / 8] ^= u8(1) << (bit % 8)
-    expect Sketch.from_bytes(key, changed) fails _
+
+    // Damage to the key's id mustn't send someone looking for another key.
+    expected: LoadError = match bit / 8 {
+      0..=2 => :not_a_sketch
+      3 => :unknown_version(changed[3])
+      else => :damaged
+    }
+
+    expect load_error(key, changed) == expected
   }
 }
 
@@ -252,4 +269,14 @@ test "a default sketch merges with one that version 1 saved by default" {
   var sketch = Sketch(test_key())
   sketch.merge(Sketch.from_bytes(test_key(), saved))
   expect sketch == sketch_of(0, 3, 14)
+}
+
+test "each failure has its own message" {
+  expect "{MergeError.different_key}" == "the sketches have different keys"
+  expect "{MergeError.different_precision}" == "the sketches have different precisions"
+  expect "{LoadError.not_a_sketch}" == "this isn't a saved sketch"
+  expect "{LoadError.unknown_version(2)}" == "the sketch has format version 2, but only 1 is known"
+  expect "{LoadError.damaged}" == "the saved sketch is damaged or incomplete"
+  expect "{LoadError.different_key}" == "the sketch was saved under a different key"
+  expect "{WrongKeySize { size: 3 }}" == "a key needs 16 bytes, but this one has 3"
 }
