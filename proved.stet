@@ -63,6 +63,7 @@ pub fn merging_is_like_adding(
 
   var whole = copy first_shard
   for value in second {
+    // Merging the shards now would give the whole sketch so far.
     invariant every index in 0..whole.register_count() {
       whole.register(index) == max(first_shard.register(index), second_shard.register(index))
     }

@@ -94,10 +94,7 @@ pub fn histogram(ranks: [u8]) -> Histogram {
   // Neighbors often have the same rank, so with one table each count would wait for the last.
   var tables = [[0; 64]; 4]
   for group in 0..ranks.size / 4 {
-    invariant every k in 0..4 {
-      every count in tables[k] { 0 <= count <= group }
-    }
-
+    // Between them, the tables have counted every register so far.
     invariant every rank in 0..64 {
       tables[0][rank] + tables[1][rank] + tables[2][rank] + tables[3][rank]
         == ranks[..4 * group].count(each => each == rank)

@@ -95,11 +95,7 @@ pub fn encode(registers: Registers, key_id: u64) -> List<u8> {
     :dense(ranks) => packing.pack(ranks, edit out)
   }
 
-  spec unchecked = out
-  prove is_body(out[14..], registers)
   out.put_le32(crc.crc32(0, out))
-  prove out[..out.size - 4] == unchecked
-  prove out[14..out.size - 4] == unchecked[14..]
   out
 }
 
@@ -111,11 +107,8 @@ fn put_updates(list: Sparse, edit out: List<u8>) {
   for number, updates in list.pages {
     invariant out.size == old out.size + 3 * joined(list.pages[..number]).size,
       out[..old out.size] == old out
-    invariant holds_updates(out, old out.size, joined(list.pages[..number]))
 
     for at, update in updates {
-      invariant out.size == old out.size + 3 * (joined(list.pages[..number]).size + at),
-        out[..old out.size] == old out
       invariant holds_updates(out, old out.size, joined(list.pages[..number]) + updates[..at])
 
       out.extend(update.bits.le_bytes()[..update_size])
@@ -162,7 +155,6 @@ fn decode_body(precision_byte: u8, layout: u8, rest: [u8]) -> Registers? {
   body_size = rest.size - checksum_size
   if layout == sparse_layout and body_size % update_size == 0 {
     updates = read_updates(rest, body_size / update_size)
-    prove holds_updates(body, 0, updates)
     loaded = Registers.from_updates(precision, updates)
     prove every saved: Registers {
       if is_described(saved, precision_byte, layout) and is_body(body, saved) {
@@ -171,7 +163,6 @@ fn decode_body(precision_byte: u8, layout: u8, rest: [u8]) -> Registers? {
     } by {
       if saved.layout is :sparse(list) {
         sparse.lists_its_registers(list)
-        bytes_hold_one_list(body, updates, list.updates())
         if loaded is some(made) and made.layout is :sparse(made_list) {
           sparse.same_ranks_same_list(made_list, list)
         }
@@ -181,7 +172,6 @@ fn decode_body(precision_byte: u8, layout: u8, rest: [u8]) -> Registers? {
     loaded
   } else if layout == dense_layout and body_size == packing.packed_size(register_count(precision)) {
     ranks = packing.unpack(rest, register_count(precision))
-    prove packing.holds(body, 0, ranks)
     prove every saved: Registers {
       if is_described(saved, precision_byte, layout) and is_body(body, saved) {
         saved.layout is :dense(kept) and kept == ranks

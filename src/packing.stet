@@ -30,7 +30,6 @@ pub fn pack(ranks: [u8], edit out: List<u8>) {
   start = out.size
   out.grow_by(packed_size(ranks.size) + slack, 0)
   for word in 0..ranks.size / 8 {
-    invariant out[..start] == old out
     invariant every group in 0..2 * word { holds_four(out, start + 3 * group, ranks, 4 * group) }
 
     pack_word(ranks, 8 * word, edit out, start + 6 * word)
@@ -45,12 +44,7 @@ pub fn unpack(packed: [u8], count: Size) -> List<u8> {
   claim result.size == count, are_ranks(result), holds(packed, 0, result)
 
   var ranks = List.filled(count, u8(0))
-  for word in 0..count / 8 {
-    invariant are_ranks(ranks)
-    invariant every group in 0..2 * word { holds_four(packed, 3 * group, ranks, 4 * group) }
-
-    unpack_word(packed, 6 * word, edit ranks, 8 * word)
-  }
+  for word in 0..count / 8 { unpack_word(packed, 6 * word, edit ranks, 8 * word) }
 
   ranks
 }
@@ -63,7 +57,6 @@ inline fn pack_word(ranks: [u8], index: Size, edit out: [u8], at: Size) {
 
   proof loaded_word_has_bytes(ranks, index)
   out.store_le64(at, squeeze(ranks.load_le64(index)))
-  proof loaded_word_has_bytes(out, at)
 }
 
 inline fn unpack_word(packed: [u8], at: Size, edit ranks: [u8], index: Size) {
@@ -74,9 +67,7 @@ inline fn unpack_word(packed: [u8], at: Size, edit ranks: [u8], index: Size) {
 
   claim holds_four(packed, at, ranks, index), holds_four(packed, at + 3, ranks, index + 4)
 
-  proof loaded_word_has_bytes(packed, at)
   ranks.store_le64(index, spread(packed.load_le64(at)))
-  proof loaded_word_has_bytes(ranks, index)
 }
 
 // Whether the low six bytes of `bits` hold the ranks in the eight bytes of `word`.
@@ -115,9 +106,4 @@ pub proof fn bytes_hold_one_array(bytes: [u8], a: [u8], b: [u8]) {
   require a.size == b.size, a.size % 4 == 0, are_ranks(a), are_ranks(b)
   require holds(bytes, 0, a), holds(bytes, 0, b)
   claim a == b
-
-  prove every index in 0..a.size { a[index] == b[index] } by {
-    spec group = index / 4
-    prove holds_four(bytes, 3 * group, a, 4 * group) and holds_four(bytes, 3 * group, b, 4 * group)
-  }
 }

@@ -77,8 +77,10 @@ fn merged(left: [Update], right: [Update]) -> List<Update> {
   var out = List<Update>(), i: Size = 0, j: Size = 0
   out.reserve_exact(left.size + right.size)
   while i < left.size and j < right.size {
-    // `out` is the merge of what has been read, and all that's unread comes after it.
+    // All that's unread comes after `out`.
     invariant precedes(out, left[i..]), precedes(out, right[j..])
+
+    // `out` is the merge of what has been read.
     invariant every index: Int {
       rank_in(out, index) == max(rank_in(left[..i], index), rank_in(right[..j], index))
     }

@@ -55,7 +55,7 @@ pub fn Update.from_hash(hash: u64, precision: Precision) -> Update {
   claim 1 <= result.rank() <= 65 - precision
   claim result.fits(precision)
   claim result.index() == index_of(hash, precision)
-  claim result.rank() == rank_of(hash, precision) by { cases precision }
+  claim result.rank() == rank_of(hash, precision)
 
   // The extra 1 just past the hash's last bit stops the count of zeros there.
   rest = (hash <<% precision) | (u64(1) << (precision - 1))

@@ -16,8 +16,6 @@ proof fn agreeing_sketches_are_identical(a: Sketch, b: Sketch) {
   require a.agrees_with(b), a.is_dense() == b.is_dense()
   claim identical(a, b)
 
-  prove a.registers.ranks() == b.registers.ranks()
-
   registers.same_ranks_same_registers(a.registers, b.registers)
 }
 

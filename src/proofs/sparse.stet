@@ -58,10 +58,6 @@ pub proof fn same_ranks_same_list(a: Sparse, b: Sparse) {
   require a.precision == b.precision, a.ranks() == b.ranks()
   claim identical(a, b)
 
-  prove every index in 0..register_count(a.precision) { a.rank(index) == b.rank(index) } by {
-    prove a.ranks()[index] == b.ranks()[index]
-  }
-
   prove every number in 0..a.pages.size { a.pages[number] == b.pages[number] } by {
     prove every update in a.pages[number] { b.pages[number].has(update) } by {
       prove a.rank(update.index()) == b.rank(update.index())
