@@ -10,3 +10,28 @@ pub proof fn a_changed_byte_shows(bytes: [u8], at: Int, byte: u8) {
   end = bytes.size - 4
   if at < end { crc.crc32_shows_change(0, bytes[..end], at, byte) }
 }
+
+// The format leaves no bit open, so some registers have only one saved form.
+pub proof fn saved_form_is_unique(a: [u8], b: [u8], registers: Registers, key_id: u64) {
+  require is_saved_form(a, registers, key_id), is_saved_form(b, registers, key_id)
+  claim a == b
+
+  bodies_are_equal(a[14..a.size - 4], b[14..b.size - 4], registers)
+  loads_same(a, 6, b, 6)
+  prove a[..14] == b[..14]
+  prove a[..a.size - 4] == b[..b.size - 4]
+}
+
+proof fn bodies_are_equal(a: [u8], b: [u8], registers: Registers) {
+  require is_body(a, registers), is_body(b, registers)
+  claim a == b
+
+  if registers.layout is :sparse(list) { sparse.lists_its_registers(list) }
+  prove every group in 0..a.size / 3 {
+    a[3 * group] == b[3 * group]
+      and a[3 * group + 1] == b[3 * group + 1]
+      and a[3 * group + 2] == b[3 * group + 2]
+  }
+
+  prove every at in 0..a.size { a[at] == b[at] } by { prove a[3 * (at / 3)] == b[3 * (at / 3)] }
+}

@@ -23,6 +23,15 @@ pub proof fn a_saved_sketch_loads_as_it_was(sketch: Sketch) {
   claim identical(Sketch.from_bytes(sketch.key, sketch.to_bytes()), sketch)
 }
 
+// `from_bytes` claims that what it loads `is_saved_as` the bytes, so saving could have written
+// them.
+pub proof fn only_what_saving_writes_loads(sketch: Sketch, bytes: [u8]) {
+  require sketch.is_saved_as(bytes)
+  claim sketch.to_bytes() == bytes
+
+  format.saved_form_is_unique(sketch.to_bytes(), bytes, sketch.registers, keying.id(sketch.key))
+}
+
 pub proof fn a_changed_byte_is_refused(sketch: Sketch, bytes: [u8], at: Int, byte: u8, key: Key) {
   require sketch.is_saved_as(bytes), 0 <= at < bytes.size, byte != bytes[at]
   claim Sketch.from_bytes(key, bytes.with_item_at(at, byte)) fails _
