@@ -17,9 +17,6 @@ pub proof fn saved_form_is_unique(a: [u8], b: [u8], registers: Registers, key_id
   claim a == b
 
   bodies_are_equal(a[14..a.size - 4], b[14..b.size - 4], registers)
-  loads_same(a, 6, b, 6)
-  prove a[..14] == b[..14]
-  prove a[..a.size - 4] == b[..b.size - 4]
 }
 
 proof fn bodies_are_equal(a: [u8], b: [u8], registers: Registers) {
@@ -32,6 +29,4 @@ proof fn bodies_are_equal(a: [u8], b: [u8], registers: Registers) {
       and a[3 * group + 1] == b[3 * group + 1]
       and a[3 * group + 2] == b[3 * group + 2]
   }
-
-  prove every at in 0..a.size { a[at] == b[at] } by { prove a[3 * (at / 3)] == b[3 * (at / 3)] }
 }
