@@ -8,14 +8,14 @@
 ## Rules that must always hold
 1. Whatever a value hashes to, it lands in a register that exists, with a rank from 1 to 65 minus the precision.
 2. A merge keeps each register's maximum. So it doesn't matter which shard is merged into which, and merging a sketch with itself changes nothing.
-3. My count doesn't depend on how the sketch is stored: a sparse and a dense sketch of the same values agree register by register, and merging a word at a time gives what merging one register at a time does.
+3. My count doesn't depend on how the sketch is stored: a sparse and a dense sketch of the same values agree register by register and give the same estimate, and merging a word at a time gives what merging one register at a time does.
 4. Sketches with different keys or precisions are never mixed, and a merge that's refused changes nothing.
 5. A sketch that I saved loads as it was. Bytes that are damaged, or were saved under another key, are refused, and never crash my program.
 6. The estimate is close to the true count, and values that were chosen without my key can't inflate it.
+7. Sketches of the same values save as the same bytes, in whatever order they were added or merged, unless `make_dense` was called.
+8. Sketches that I saved earlier still load, and merge with new ones. So version 1's bytes, the hash, the key's id and the default precision of 14 don't change.
 
 ## Other rules that a user would notice
 - Values are compared as bytes. "Ann" and "ann" are two values, the empty value counts as one, and text is the same value as its UTF-8 bytes.
-- A dense sketch never turns sparse again, and merging one into a sparse sketch makes that dense too.
-- Sketches of the same values save as the same bytes, in whatever order they were added or merged, unless `make_dense` was called.
 - The estimate is 0 for an empty sketch. It's infinite if every register has the highest rank, which takes some 2^64 values, or forged bytes.
 - Loading refuses what saving could never write, such as updates out of order or bytes after the checksum, as `:damaged`.

@@ -45,18 +45,31 @@ At precision 14, on one server core, adding a short value takes about 20 ns, or 
 **What the key doesn't protect.** Someone who can add values and then watch the registers, the saved bytes or the exact estimate can learn which values raise the count, so don't show those to clients as they change. The checksum in a saved sketch catches accidents but not forgery, so load sketches only from shards that you trust.
 
 ## What's proved
+Adding and merging:
 - For any hash, the register index is below the register count, and the rank is from 1 to 65 minus the precision. No sketch has a higher rank, even one that was loaded.
-- Adding a value raises its register to its rank, if that's higher, and leaves the others alone. Adding it again changes no register.
+- The index is the hash's top bits, and the rank is the position of the first 1 among the rest. Adding a value raises that register to that rank, if it's higher, and leaves the others alone. Adding it again changes no register.
 - A merge leaves each register at the higher of the two. So either order gives the same registers, merging a sketch with itself changes none, and merging two shards gives the registers of one sketch of all their values.
 - A merge fails exactly when the keys or the precisions differ, and then changes nothing.
-- A sparse and a dense sketch of the same values agree register by register.
-- Merging dense registers a word at a time gives the same result as merging them one at a time.
-- No value or saved bytes can make a call panic, short of running out of memory. `register` does require an index that's in range, and `Sketch` a precision that is.
+- The default precision is 14.
 
-The laws that take several calls are in proved.stet.
+Sparse and dense:
+- A sparse and a dense sketch of the same values agree register by register, and give the same estimate to the last bit.
+- After an add or a merge, a sketch is dense exactly if it was already, or the other sketch was, or more than a quarter of its registers are set.
+- Merging dense registers a word at a time gives the same result as merging them one at a time.
+
+Saving and loading:
+- `to_bytes` writes the format that's at the top of src/format.stet.
+- A saved sketch loads under its key, exactly as it was. Bytes only load if they're just what the loaded sketch would save as.
+- Sketches of the same values, with the same key and precision, save as the same bytes, however the values were ordered, repeated or shared among shards. That leaves out a sketch that `make_dense` made dense early, and any that it's merged into.
+- A saved sketch with any one byte changed is refused. An undamaged one is refused with `:different_key` under a key that has another id.
+
+No value or saved bytes can make a call panic, short of running out of memory. `register` does require an index that's in range, and `Sketch` a precision that is.
+
+The proofs take a value's hash and a key's id as given, and rely on the claims of Stet's own library, such as its CRC-32's. They follow the estimate as far as the number of registers that have each rank, and no further. The laws that take several calls are in proved.stet, src/proofs/sketch.stet and src/proofs/order.stet.
 
 ## What's only tested
-- That the hash is SipHash-2-4, and which of its bits give the index and the rank.
-- That a sketch turns dense no sooner than it has to.
-- The estimate's accuracy, on up to ten million real values and on the expected registers for up to 2^64, and that values crafted for one key don't skew it under another.
-- The saved format: that a sketch loads as it was saved, and that damaged bytes or another key's are refused. Damage is found by a CRC-32, and another key by a 64-bit id.
+- That the hash is SipHash-2-4 under your key, and that values crafted for one key don't skew the count under another.
+- That a key's id is the one that version 1 saved, and that other keys have other ids. An id has 64 bits, so two keys can share one by chance.
+- The formula that turns those numbers of registers into an estimate. It's compared with a separate implementation. Its accuracy is tested on up to ten million real values, over 200 keys, and on the expected registers for up to 2^64.
+- That a saved sketch which is cut short or added to is refused. Damage to more than one byte can get past a CRC-32, about once in four billion times.
+- Which failure damaged bytes give, which one a refused merge gives, and their messages.
