@@ -1,5 +1,7 @@
 import codec
+import runtime
 import siphash
+import tasks
 
 import ./helpers { ranks_of, secret, sketch_of, test_key }
 
@@ -209,6 +211,31 @@ test "a sparse sketch never saves larger than a dense one" {
   }
 
   expect sketch.is_dense()
+}
+
+// Returns the sketch that `make` returns, and the bytes of heap that it holds, used or not.
+fn with_memory<E: Copy>(make: fn() -> Sketch fails E) -> (Sketch, Int) {
+  tasks.isolated(limits: tasks.Limits { memory: 64 << 20 }, () => {
+    before = memory_left()
+    sketch = make()
+    (sketch, before - memory_left())
+  })
+}
+
+fn memory_left() -> Int { runtime.read(:memory_left) else panic("there's a limit") }
+
+// What a sketch may hold beyond its registers or updates, as README.md gives it.
+fn overhead(sketch: Sketch) -> Int { sketch.register_count() / 64 + 128 }
+
+test "a sparse sketch stays within a dense one's memory when a shard has the same visitors" {
+  (sketch, held) = with_memory(() => {
+    var monday = sketch_of(0, 4500, 14)
+    monday.merge(sketch_of(0, 4500, 14))
+    monday
+  })
+
+  expect not sketch.is_dense()
+  expect held <= 16_384 + overhead(sketch)
 }
 
 test "a saved sketch needs its key, and doesn't hold it" {
