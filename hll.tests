@@ -238,6 +238,39 @@ test "a sparse sketch stays within a dense one's memory when a shard has the sam
   expect held <= 16_384 + overhead(sketch)
 }
 
+// Values come in blocks of one for every 32 registers. So they often overlap, and it takes nearly
+// all ten blocks to turn a sketch dense.
+type Block = Int where 0 <= it <= 10
+type Change = add(Block, Block) | merge(Block, Block) | reload | make_dense
+
+// Claims can't see a list's spare capacity, so only this test limits it.
+test "a sketch holds only the memory that its registers need, however it was made" (
+  precision: Precision,
+  changes: [Change; 4],
+) {
+  count = 1 << precision
+  for end in 0..=changes.size {
+    (sketch, held) = with_memory(() => {
+      var made = Sketch(test_key(), precision)
+      for change in changes[..end] {
+        match change {
+          :add(from, to) => for n in from * count / 32..to * count / 32 {
+            made.add(u64(n).le_bytes())
+          }
+          :merge(from, to) => made.merge(sketch_of(from * count / 32, to * count / 32, precision))
+          :reload => made = Sketch.from_bytes(test_key(), made.to_bytes())
+          :make_dense => made.make_dense()
+        }
+      }
+
+      made
+    })
+
+    needed = if sketch.is_dense() { count } else { 4 * ranks_of(sketch).count(rank => rank > 0) }
+    expect needed <= held <= min(needed, count) + overhead(sketch)
+  }
+}
+
 test "a saved sketch needs its key, and doesn't hold it" {
   bytes = sketch_of(0, 10, 8, test_key(1)).to_bytes()
   expect Sketch.from_bytes(test_key(2), bytes) fails :different_key
