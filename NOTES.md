@@ -14,6 +14,7 @@
 6. The estimate is close to the true count, and values that were chosen without my key can't inflate it.
 7. Sketches of the same values save as the same bytes, in whatever order they were added or merged, unless `make_dense` was called.
 8. Sketches that I saved earlier still load, and merge with new ones. So version 1's bytes, the hash, the key's id and the default precision of 14 don't change.
+9. A sparse sketch takes no more memory than a dense one would, apart from the small overhead that README.md gives.
 
 ## Other rules that a user would notice
 - Values are compared as bytes. "Ann" and "ann" are two values, the empty value counts as one, and text is the same value as its UTF-8 bytes.

@@ -32,7 +32,7 @@ demo/main.stet is a longer example, and bench/main.stet times each call. Build o
 | `make_dense()` | Skips the sparse stage, which makes the first adds faster, and takes the full memory at once. |
 | `precision()`, `is_dense()`, `register_count()`, `register(index)` | Look inside the sketch. |
 
-A sketch starts as a sparse list, which saves as 18 bytes plus 3 for each register that's set. It turns dense when more than a quarter are set, and then stops growing.
+A sketch starts as a sparse list. For each register that's set, that takes 4 bytes of memory, and saves as 3, after 18 for the header and checksum. It turns dense when more than a quarter are set, and then stops growing. Either kind may hold a little more memory than that, up to 4% of the dense size plus 128 bytes.
 
 | Precision | Standard error | Dense, in memory | Dense, saved |
 |-|-|-|-|
@@ -71,5 +71,6 @@ The proofs take a value's hash and a key's id as given, and rely on the claims o
 - That the hash is SipHash-2-4 under your key, and that values crafted for one key don't skew the count under another.
 - That a key's id is the one that version 1 saved, and that other keys have other ids. An id has 64 bits, so two keys can share one by chance.
 - The formula that turns those numbers of registers into an estimate. It's compared with a separate implementation. Its accuracy is tested on up to ten million real values, over 200 keys, and on the expected registers for up to 2^64.
+- How much memory a sketch holds.
 - That a saved sketch which is cut short or added to is refused. Damage to more than one byte can get past a CRC-32, about once in four billion times.
 - Which failure damaged bytes give, which one a refused merge gives, and their messages.

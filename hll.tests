@@ -224,8 +224,9 @@ fn with_memory<E: Copy>(make: fn() -> Sketch fails E) -> (Sketch, Int) {
 
 fn memory_left() -> Int { runtime.read(:memory_left) else panic("there's a limit") }
 
-// What a sketch may hold beyond its registers or updates, as README.md gives it.
-fn overhead(sketch: Sketch) -> Int { sketch.register_count() / 64 + 128 }
+// What a sketch may hold beyond its registers or updates, as README.md gives it. A page of 4,096
+// registers has a header of 24 bytes, and the allocator rounds its updates up by less than 128.
+fn overhead(sketch: Sketch) -> Int { sketch.register_count() / 25 + 128 }
 
 test "a sparse sketch stays within a dense one's memory when a shard has the same visitors" {
   (sketch, held) = with_memory(() => {

@@ -4,6 +4,10 @@ must not panic
 
 import ./update { Index, Rank, Update }
 
+// A page grows by this many updates at a time. If it doubled, as a List does by itself, the sparse
+// list could take twice the memory of the dense registers.
+const growth = 8
+
 // The rank that some updates leave in a register: the highest that names it, or else 0.
 pub spec fn rank_in(updates: [Update], index: Int) -> Int {
   claim 0 <= result < 64
@@ -42,6 +46,7 @@ pub fn raise(edit updates: List<Update>, update: Update) {
 
   at = position(updates, update.index())
   if at == updates.size or updates[at].index() != update.index() {
+    updates.reserve_exact(growth - updates.size % growth)
     updates.insert(at, update)
   } else if updates[at].rank() < update.rank() {
     updates[at] = update
@@ -94,6 +99,7 @@ fn merged(left: [Update], right: [Update]) -> List<Update> {
 
   out.extend(left[i..])
   out.extend(right[j..])
+  out.shrink_to_fit()  // A register that both pages have took only one of its two places.
   out
 }
 

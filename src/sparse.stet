@@ -83,6 +83,7 @@ pub fn Sparse.from_updates(precision: Precision, updates: [Update]) -> Sparse? {
     previous = update.index()
   }
 
+  for edit filled in pages { filled.shrink_to_fit() }
   Sparse { precision, pages, size: updates.size }
 }
 
