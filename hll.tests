@@ -175,6 +175,22 @@ test "over many keys, the estimate is unbiased and has the stated standard error
   expect (squares / 200.0).sqrt() < 1.15 * standard_error
 }
 
+// The estimator's own tests don't go through a Sketch, and real values only reach small counts.
+test "at every precision, a sketch's estimate follows its registers up to the highest counts" {
+  precision = each(4..=18)
+  count = 1 << precision
+  for rank in 1..65 - precision {
+    registers = Registers.from_ranks(precision, List.filled(count, u8(rank))) else panic("it fits")
+    sketch = Sketch { key: test_key(), registers }
+
+    // This is the original HyperLogLog formula (Flajolet and others, 2007), which Ertl's agrees
+    // with when no register is unset or at the highest rank.
+    alpha = 0.7213 / (1.0 + 1.079 / F64(count))
+    expected = alpha * F64(count) * F64(2).powi(rank)
+    expect (sketch.estimate() / expected - 1.0).abs() < 1e-4
+  }
+}
+
 test "values that were crafted for one key don't inflate the count under another" {
   // The attacker keeps only the values that land with a high rank under the key that they guessed.
   guess = test_key(1)
