@@ -63,7 +63,7 @@ Saving and loading:
 - Sketches of the same values, with the same key and precision, save as the same bytes, however the values were ordered, repeated or shared among shards. That leaves out a sketch that `make_dense` made dense early, and any that it's merged into.
 - A saved sketch with any one byte changed is refused. An undamaged one is refused with `:different_key` under a key that has another id.
 
-No value or saved bytes can make a call panic, short of running out of memory. `register` does require an index that's in range, and `Sketch` a precision that is.
+No value or saved bytes can make a call panic, short of running out of memory. `register` does require an index that's in range, and `Sketch` a precision that is. Adding, merging, estimating, saving and loading always finish.
 
 The proofs take a value's hash and a key's id as given, and rely on the claims of Stet's own library, such as its CRC-32's. They follow the estimate as far as the number of registers that have each rank, and no further. The laws that take several calls are in proved.stet, src/proofs/sketch.stet and src/proofs/order.stet.
 

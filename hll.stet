@@ -49,6 +49,7 @@ pub fn Sketch.new(key: Key, precision: Precision = 14) -> Sketch {
 pub fn Sketch.add(edit self, value: [u8]) {
   spec hash = keying.hash(old @key, value)
 
+  claim terminates
   claim @matches(old self)
   claim @is_dense() == ((old self).is_dense() or @is_crowded())
   claim every index in 0..@register_count() {
@@ -65,10 +66,15 @@ pub fn Sketch.add(edit self, value: [u8]) {
 
 // Estimates how many distinct values have been added. It's 0 for an empty sketch. It's infinite
 // only if every register has the highest rank, which takes some 2^64 values.
-pub fn Sketch.estimate(self) -> F64 { estimator.estimate(@registers.histogram(), @precision()) }
+pub fn Sketch.estimate(self) -> F64 {
+  claim terminates
+
+  estimator.estimate(@registers.histogram(), @precision())
+}
 
 // Counts every value that the other sketch has counted, as if each had been added to this one.
 pub fn Sketch.merge(edit self, other: Sketch) fails MergeError {
+  claim terminates
   claim fails == not (old self).matches(other)
   claim if fails { identical(self, old self) }
   claim @matches(old self)
@@ -89,6 +95,7 @@ pub fn Sketch.merge(edit self, other: Sketch) fails MergeError {
 
 // Returns the sketch's saved form, which has an id for its key, but not the key.
 pub fn Sketch.to_bytes(self) -> List<u8> {
+  claim terminates
   claim @is_saved_as(result)
 
   format.encode(@registers, keying.id(@key))
@@ -96,6 +103,7 @@ pub fn Sketch.to_bytes(self) -> List<u8> {
 
 // Loads what `to_bytes` returned. It needs the key that the sketch was made with.
 pub fn Sketch.from_bytes(key: Key, bytes: [u8]) -> Sketch fails LoadError {
+  claim terminates
   claim if succeeds { result.key == key and result.is_saved_as(bytes) }
   claim every saved: Sketch {
     if saved.key == key and saved.is_saved_as(bytes) { succeeds and identical(result, saved) }
