@@ -3,11 +3,16 @@ A keyed HyperLogLog sketch. It estimates how many distinct visitors, search term
 
 Add it to a Stet project with `stet add PATH/TO/hll local/hll`, and then:
 
+    import codec
+    import settings
+
     import local/hll
 
     fn main() {
-      // Make the secret once, keep it, and give the same one to every shard.
-      key = hll.Key(Random.bytes(16))
+      // Make the secret once, as with `openssl rand -hex 16`, and give the same one to every shard.
+      // Keep it, since no saved sketch can be loaded without it, and a Key won't give it back.
+      secret = settings.secret("HLL_SECRET") else panic("HLL_SECRET has to be set")
+      key = hll.Key(codec.from_hex(secret.expose()) else panic("HLL_SECRET has to be hex"))
 
       var monday = hll.Sketch(key), tuesday = hll.Sketch(key)
       for name in ["ann", "bo", "ann"] { monday.add(name) }
