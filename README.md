@@ -1,5 +1,5 @@
 # hll
-A keyed HyperLogLog sketch. It estimates how many distinct visitors, search terms or device ids you've seen, in a few kilobytes, and sketches from different shards can be merged. Values are hashed with SipHash-2-4 under your secret key, so a client can't work out values that would inflate the count.
+A keyed HyperLogLog sketch. It estimates how many distinct visitors, search terms or device ids you've seen, in a few kilobytes, and sketches from different shards can be merged. Values are hashed with SipHash-2-4 under your secret key, so a client who can't watch the count can't work out values that would inflate it.
 
 Add it to a Stet project with `stet add PATH/TO/hll local/hll`, and then:
 
@@ -47,7 +47,10 @@ A sketch starts as a sparse list. For each register that's set, that takes 4 byt
 
 At precision 14, on one server core, adding a short value takes about 20 ns, or 90 ns while the sketch is sparse. Merging two dense sketches takes 0.7 µs, and an estimate 10 µs.
 
-**What the key doesn't protect.** Someone who can add values and then watch the registers, the saved bytes or the exact estimate can learn which values raise the count, so don't show those to clients as they change. The checksum in a saved sketch catches accidents but not forgery, so load sketches only from shards that you trust.
+**What the key doesn't protect.**
+- Someone who can add values and then watch the count change can learn which values raise it. A rounded estimate is enough, and so are the registers or the saved bytes, so don't show those to clients as they change. What they learn inflates other sketches under the same key too, until you change the key.
+- The checksum in a saved sketch catches accidents but not forgery. Anyone who has seen one can forge another without the key, and merging it can make your estimate infinite. So load sketches only from shards and storage that you trust.
+- A saved sketch's key id lets anyone test guesses at the secret, so use random bytes and not a password.
 
 ## What's proved
 Adding and merging:
@@ -75,7 +78,7 @@ The proofs take a value's hash and a key's id as given, and rely on the claims o
 ## What's only tested
 - That the hash is SipHash-2-4 under your key, and that values crafted for one key don't skew the count under another.
 - That a key's id is the one that version 1 saved, and that other keys have other ids. An id has 64 bits, so two keys can share one by chance.
-- The formula that turns those numbers of registers into an estimate. It's compared with a separate implementation. Its accuracy is tested on up to ten million real values, over 200 keys, and on the expected registers for up to 2^64.
+- The formula that turns those numbers of registers into an estimate. It's compared with a separate implementation. Its accuracy is tested on up to ten million real values under one key, on up to 2,000 under each of 200 keys, and on the expected registers for up to 2^64.
 - How much memory a sketch holds.
 - That a saved sketch which is cut short or added to is refused. Damage to more than one byte can get past a CRC-32, about once in four billion times.
-- Which failure damaged bytes give, which one a refused merge gives, and their messages.
+- Which failure damaged bytes give, which one a merge gives if just the key or just the precision differs, and their messages.

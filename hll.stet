@@ -65,7 +65,7 @@ pub fn Sketch.add(edit self, value: [u8]) {
 }
 
 // Estimates how many distinct values have been added. It's 0 for an empty sketch. It's infinite
-// only if every register has the highest rank, which takes some 2^64 values.
+// only if every register has the highest rank, which takes some 2^64 values, or forged bytes.
 pub fn Sketch.estimate(self) -> F64 {
   claim terminates
 
@@ -101,7 +101,8 @@ pub fn Sketch.to_bytes(self) -> List<u8> {
   format.encode(@registers, keying.id(@key))
 }
 
-// Loads what `to_bytes` returned. It needs the key that the sketch was made with.
+// Loads what `to_bytes` returned. It needs the key that the sketch was made with. Bytes can be
+// forged without that key, so only load them from a source that you trust.
 pub fn Sketch.from_bytes(key: Key, bytes: [u8]) -> Sketch fails LoadError {
   claim terminates
   claim if succeeds { result.key == key and result.is_saved_as(bytes) }
