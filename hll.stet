@@ -76,6 +76,7 @@ pub fn Sketch.estimate(self) -> F64 {
 pub fn Sketch.merge(edit self, other: Sketch) fails MergeError {
   claim terminates
   claim fails == not (old self).matches(other)
+  claim (fails :different_key) == (old @key != other.key)
   claim if fails { identical(self, old self) }
   claim @matches(old self)
   claim if succeeds {

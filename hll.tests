@@ -130,6 +130,7 @@ test "a merge with a dense sketch is dense, however few registers are set" {
 test "sketches that don't match are refused, and nothing changes" {
   var sketch = sketch_of(0, 10, 8)
   expect sketch.merge(sketch_of(10, 20, 8, test_key(1))) fails :different_key
+  expect sketch.merge(sketch_of(10, 20, 9, test_key(1))) fails :different_key
   expect sketch.merge(sketch_of(10, 20, 9)) fails :different_precision
   expect sketch.merge(sketch_of(0, 0, 7)) fails :different_precision
   expect sketch == sketch_of(0, 10, 8)
