@@ -37,6 +37,14 @@ MergeError is Shown {
   }
 }
 
+pub data HigherPrecision { requested: Precision, current: Precision }
+
+HigherPrecision is Shown {
+  fn text(self) -> Text {
+    "a sketch of precision {@current} can't be raised to {@requested}"
+  }
+}
+
 // Makes an empty sketch. At the default precision, it grows to 16 KB, and its error is about 0.8%.
 pub fn Sketch.new(key: Key, precision: Precision = 14) -> Sketch {
   claim result.key == key, result.precision() == precision, not result.is_dense()
@@ -92,6 +100,19 @@ pub fn Sketch.merge(edit self, other: Sketch) fails MergeError {
   if @key != other.key { fail :different_key }
   if @precision() != other.precision() { fail :different_precision }
   @registers.merge(other.registers)
+}
+
+// Returns the sketch that the same values would have made at a lower precision, or at the same one.
+// Each step down multiplies the standard error by about 1.4, and can't be undone.
+pub fn Sketch.lowered(self, precision: Precision) -> Sketch fails HigherPrecision {
+  claim terminates
+  claim fails == (precision > @precision())
+
+  if precision > @precision() {
+    fail HigherPrecision { requested: precision, current: @precision() }
+  }
+
+  Sketch { key: @key, registers: @registers.lowered(precision) }
 }
 
 // Returns the sketch's saved form, which has an id for its key, but not the key.

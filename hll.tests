@@ -136,6 +136,76 @@ test "sketches that don't match are refused, and nothing changes" {
   expect sketch == sketch_of(0, 10, 8)
 }
 
+// Returns a sketch of the texts "v{first}" to "v{last}".
+fn visitors(first: Int, last: Int, precision: Precision) -> Sketch {
+  var sketch = Sketch(visitor_key(), precision)
+  for n in first..=last { sketch.add("v{n}") }
+  sketch
+}
+
+fn visitor_key() -> Key {
+  Key("sixteen byte key") catch _ { panic("it has 16 bytes") }
+}
+
+// Returns a sketch's precision, whether it's dense, and how many bytes it saves in.
+fn shape(sketch: Sketch) -> (Int, Bool, Int) {
+  (sketch.precision(), sketch.is_dense(), sketch.to_bytes().size)
+}
+
+test "a lowered sketch saves as one that had that precision from the start" {
+  original = visitors(0, 99_999, 16)
+  lowered = original.lowered(12)
+  expect shape(lowered) == (12, true, 3090)
+  expect lowered.estimate().round() == 102_155.0
+  expect lowered.to_bytes() == visitors(0, 99_999, 12).to_bytes()
+  expect original.lowered(14).lowered(12).to_bytes() == lowered.to_bytes()
+  expect original.estimate().round() == 100_535.0
+  expect original.lowered(16).to_bytes() == original.to_bytes()
+}
+
+test "a precision can't be raised, even an empty sketch's" {
+  sketch = visitors(0, each(-1, 99_999), 16)
+  expect sketch.lowered(17) fails HigherPrecision { requested: 17, current: 16 }
+}
+
+test "lowering, worked by hand" {
+  saved = codec.from_hex("484c4c0106000d103af30ba11bd23b0000470100810100c90200020300fe650255")
+  sketch = Sketch.from_bytes(visitor_key(), saved else panic("it's hex"))
+  expect [0, 5, 6, 11, 12].map(index => sketch.register(index)) == [59, 7, 1, 9, 2]
+
+  // Exactly a quarter of the registers are set, so it's still sparse.
+  lowered = sketch.lowered(4)
+  expect ranks_of(lowered) == [61, 2, 1, 4, 0, 0, 0, 0, 0, 0, 0, 0, 0, 0, 0, 0]
+  expect not lowered.is_dense()
+  expect codec.hex(lowered.to_bytes())
+    == "484c4c0104000d103af30ba11bd23d0000420000810000c40000d1aeacbd"
+}
+
+test "a lowered sketch is dense if the original is, or over a quarter of its registers are set" {
+  sketch = visitors(0, 999, 14)
+  expect shape(sketch) == (14, false, 2925)
+  expect shape(sketch.lowered(12)) == (12, false, 2718)
+  expect shape(sketch.lowered(11)) == (11, true, 1554)
+  expect [12, 11].map(to => ranks_of(sketch.lowered(to)).count(rank => rank > 0)) == [900, 805]
+
+  var tiny = visitors(0, 2, 14)
+  expect shape(tiny.lowered(10)) == (10, false, 27)
+  tiny.make_dense()
+  expect shape(tiny.lowered(10)) == (10, true, 786)
+}
+
+test "a sketch can be lowered to every precision, and goes on counting" {
+  count = each(0, 5, 3000)
+  sketch = sketch_of(0, count, each(13, 18))
+  for precision in 4..=sketch.precision() {
+    var lowered = sketch.lowered(precision)
+    expect lowered == sketch_of(0, count, precision)
+
+    for n in count..count + 50 { lowered.add(u64(n).le_bytes()) }
+    expect lowered == sketch_of(0, count + 50, precision)
+  }
+}
+
 test "a few values are counted exactly, however often each is added" {
   var sketch = Sketch(test_key())
   expect sketch.estimate() == 0.0
@@ -289,6 +359,21 @@ test "a sketch holds only the memory that its registers need, however it was mad
   }
 }
 
+// Whether the sketch that `make` returns holds no more than README.md allows for its precision.
+fn holds_only_its_registers<E: Copy>(make: fn() -> Sketch fails E) -> Bool {
+  (sketch, held) = with_memory(make)
+  set_count = ranks_of(sketch).count(rank => rank > 0)
+  needed = if sketch.is_dense() { sketch.register_count() } else { 4 * set_count }
+  needed <= held <= needed + overhead(sketch)
+}
+
+test "a lowered sketch holds only the memory that its new precision needs" {
+  sketch = sketch_of(0, each(0, 3, 1000, 4500, 30_000), each(16, 18))
+  for precision in 4..=sketch.precision() {
+    expect holds_only_its_registers(() => sketch.lowered(precision))
+  }
+}
+
 test "a saved sketch needs its key, and doesn't hold it" {
   bytes = sketch_of(0, 10, 8, test_key(1)).to_bytes()
   expect Sketch.from_bytes(test_key(2), bytes) fails :different_key
@@ -357,4 +442,6 @@ test "each failure has its own message" {
   expect "{LoadError.damaged}" == "the saved sketch is damaged or incomplete"
   expect "{LoadError.different_key}" == "the sketch was saved under a different key"
   expect "{WrongKeySize { size: 3 }}" == "a key needs 16 bytes, but this one has 3"
+  expect "{HigherPrecision { requested: 17, current: 16 }}"
+    == "a sketch of precision 16 can't be raised to 17"
 }

@@ -4,7 +4,7 @@ must not panic
 
 import ./estimator { Histogram, is_histogram }
 import ./page { rank_in }
-import ./update { Update }
+import ./update { Update, paired_rank }
 
 const high_bits: u64 = 0x8080_8080_8080_8080
 
@@ -76,6 +76,18 @@ inline fn max_bytes(a: u64, b: u64) -> u64 {
   a_wins = ((a | high_bits) -% b) & high_bits
   mask = a_wins -% (a_wins >> 7)
   b ^ ((a ^ b) & mask)
+}
+
+// Returns the registers for a precision that's lower by one.
+pub simd fn halved(ranks: [u8]) -> List<u8> {
+  proved require are_ranks(ranks)
+
+  var halves = List.filled(ranks.size / 2, u8(0))
+  for index in 0..halves.size {
+    halves[index] = paired_rank(ranks[2 * index], ranks[2 * index + 1])
+  }
+
+  halves
 }
 
 pub simd fn highest(ranks: [u8]) -> u8 {

@@ -147,6 +147,29 @@ fn Registers.merge_into(self, edit ranks: [u8]) {
   }
 }
 
+// Returns the registers that the same hashes would have set at a lower precision.
+pub fn Registers.lowered(self, precision: Precision) -> Registers {
+  require precision <= @precision
+  claim result.precision == precision
+
+  if precision == @precision { return self }
+  match @layout {
+    :sparse(list) => {
+      lowered = list.lowered(precision)
+      if lowered.size > sparse_limit(precision) {
+        Registers { precision, layout: :dense(to_dense(lowered)) }
+      } else {
+        Registers { precision, layout: :sparse(lowered) }
+      }
+    }
+    :dense(ranks) => {
+      var lowered = dense.halved(ranks)
+      for _ in 1..@precision - precision { lowered = dense.halved(lowered) }
+      Registers { precision, layout: :dense(lowered) }
+    }
+  }
+}
+
 pub fn Registers.make_dense(edit self) {
   claim @precision == old @precision, @is_dense()
   claim every index in 0..@count() { @rank(index) == (old self).rank(index) }

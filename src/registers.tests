@@ -35,3 +35,28 @@ test "the histogram counts the registers of each rank" (hashes: List<u64>, is_de
   for index in 0..64 { expected[registers.rank(index)] += 1 }
   expect registers.histogram() == expected
 }
+
+fn registers_of(hashes: [u64], precision: Precision, is_dense: Bool) -> Registers {
+  var registers = Registers(precision)
+  if is_dense { registers.make_dense() }
+  for hash in hashes { registers.raise(Update.from_hash(hash, precision)) }
+  registers
+}
+
+test "lowered registers are those that the same hashes set at that precision" (
+  hashes: List<u64>,
+  from: Precision,
+  is_dense: Bool,
+) {
+  // Each hash gets a neighbor, so that registers are joined at every step down.
+  all = hashes + hashes.map(hash => hash ^ (u64(1) << (46 + hash % 14)))
+  registers = registers_of(all, from, is_dense)
+  for to in 4..=from {
+    expect registers.lowered(to) == registers_of(all, to, is_dense)
+  }
+}
+
+test "the highest rank becomes the new precision's highest" {
+  lowered = registers_of([0, u64.max_value()], 18, each(false, true)).lowered(4)
+  expect lowered.rank(0) == 61 and lowered.rank(15) == 1
+}

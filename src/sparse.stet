@@ -151,6 +151,25 @@ pub fn Sparse.merge_into(self, edit ranks: [u8]) {
   }
 }
 
+// Returns the list that the same hashes would have made at a lower precision.
+pub fn Sparse.lowered(self, precision: Precision) -> Sparse {
+  require precision <= @precision
+  claim result.precision == precision
+
+  var kept = List<Update>(), previous = -1
+  kept.reserve_exact(@size)
+  for updates in @pages {
+    for update in updates {
+      // Of the updates that now share a register, the first has the highest rank.
+      lowered = update.lowered(@precision, precision)
+      if lowered.index() > previous { kept.push(lowered) }
+      previous = lowered.index()
+    }
+  }
+
+  Sparse.from_updates(precision, kept) else panic("lowering keeps updates in order")
+}
+
 pub fn Sparse.histogram(self) -> Histogram {
   claim is_histogram(result, @ranks())
 

@@ -61,3 +61,23 @@ pub fn Update.from_hash(hash: u64, precision: Precision) -> Update {
   rest = (hash <<% precision) | (u64(1) << (precision - 1))
   Update(Int(hash >> (64 - precision)), u8(rest.leading_zeros() + 1))
 }
+
+// Returns the update that the same hash gives at a lower precision. The bits that the index loses
+// become the first of those that the rank is read from, so the old rank only counts if they're 0.
+pub fn Update.lowered(self, from: Precision, to: Precision) -> Update {
+  require to <= from, @fits(from)
+  claim result.fits(to)
+
+  steps = from - to
+  lost = u32(@index()) & ((u32(1) << steps) - 1)
+  rank = if lost == 0 { steps + @rank() } else { steps + 1 - lost.bit_width() }
+  Update(@index() >> steps, u8(rank))
+}
+
+// The rank of the register that two neighbors become when the precision drops by one. The bit that
+// told them apart comes first in the rank, and is 0 for the even one and 1 for the odd one.
+pub fn paired_rank(even: u8, odd: u8) -> u8 {
+  require even < 64
+
+  if even > 0 { even + 1 } else { min(odd, 1) }
+}

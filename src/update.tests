@@ -33,3 +33,15 @@ test "every rank is reached, at every precision" {
     }
   }
 }
+
+// Real hashes seldom have a long run of zeros, so this clears each run that could follow the index.
+test "a lowered update is the one that its hash gives at the lower precision" (bits: u64) {
+  for from in 4..=18 {
+    for to in 4..=from {
+      for zeros in 0..=64 - to {
+        hash = (bits & ~(u64.max_value() >> to)) | (bits >> to >> zeros)
+        expect Update.from_hash(hash, from).lowered(from, to) == Update.from_hash(hash, to)
+      }
+    }
+  }
+}
