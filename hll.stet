@@ -45,6 +45,20 @@ HigherPrecision is Shown {
   }
 }
 
+// A position counts from 0, and is that of the first sketch in the list that's at fault.
+pub type CombineError = no_sketches | different_key(Size) | precision_too_low(Size)
+
+CombineError is Shown {
+  fn text(self) -> Text {
+    match self {
+      :no_sketches => "there are no sketches to combine"
+      :different_key(at) => "the sketch at position {at} has a different key from the first"
+      :precision_too_low(at) =>
+        "the sketch at position {at} has a precision below the least allowed"
+    }
+  }
+}
+
 // Makes an empty sketch. At the default precision, it grows to 16 KB, and its error is about 0.8%.
 pub fn Sketch.new(key: Key, precision: Precision = 14) -> Sketch {
   claim result.key == key, result.precision() == precision, not result.is_dense()
@@ -113,6 +127,26 @@ pub fn Sketch.lowered(self, precision: Precision) -> Sketch fails HigherPrecisio
   }
 
   Sketch { key: @key, registers: @registers.lowered(precision) }
+}
+
+// Returns a sketch of all that the sketches have counted, at the lowest precision among them. One
+// coarse sketch makes the whole result coarse, so give the least precision that you'll accept.
+pub fn Sketch.combine(sketches: [Sketch], least_precision: Precision = 4) -> Sketch
+    fails CombineError {
+  claim terminates
+
+  first = sketches.first() else fail :no_sketches
+  if sketches.find_where(sketch => sketch.key != first.key) is some(at) { fail :different_key(at) }
+
+  var precision = first.precision()
+  for at, sketch in sketches {
+    if sketch.precision() < least_precision { fail :precision_too_low(at) }
+    precision = min(precision, sketch.precision())
+  }
+
+  var combined = Registers(precision)
+  for sketch in sketches { combined.merge(sketch.registers.lowered(precision)) }
+  Sketch { key: first.key, registers: combined }
 }
 
 // Returns the sketch's saved form, which has an id for its key, but not the key.

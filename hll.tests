@@ -206,6 +206,86 @@ test "a sketch can be lowered to every precision, and goes on counting" {
   }
 }
 
+fn three_shards() -> List<Sketch> {
+  [visitors(0, 59_999, 16), visitors(40_000, 99_999, 14), visitors(90_000, 90_499, 18)]
+}
+
+test "shards of different precisions combine in any order or grouping, but don't merge" {
+  var shards = three_shards()
+  whole = visitors(0, 99_999, 14).to_bytes()
+  expect whole.size == 12_306
+  for (a, b, c) in [(0, 1, 2), (0, 2, 1), (1, 0, 2), (1, 2, 0), (2, 0, 1), (2, 1, 0)] {
+    combined = Sketch.combine([shards[a], shards[b], shards[c]])
+    expect combined.estimate().round() == 101_229.0
+    expect combined.to_bytes() == whole
+    expect Sketch.combine([Sketch.combine([shards[a], shards[b]]), shards[c]]).to_bytes() == whole
+  }
+
+  expect shards[0].merge(shards[1]) fails :different_precision
+}
+
+test "an empty sketch's precision counts, and the caller can refuse one that's too low" {
+  shards = three_shards() + [Sketch(visitor_key(), 10)]
+  combined = Sketch.combine(shards)
+  expect combined.precision() == 10 and combined.estimate().round() == 102_923.0
+  expect Sketch.combine(shards, least_precision: 10) == combined
+  expect Sketch.combine(shards, least_precision: 14) fails :precision_too_low(3)
+  expect Sketch.combine(shards, least_precision: 15) fails :precision_too_low(1)
+  expect Sketch.combine(shards, least_precision: 17) fails :precision_too_low(0)
+}
+
+test "the first different key is reported, ahead of any low precision" {
+  stray = Sketch(test_key(), 14)
+  shards = three_shards() + [Sketch(visitor_key(), 10), stray]
+  expect Sketch.combine(shards, least_precision: 15) fails :different_key(4)
+  expect Sketch.combine(shards + [stray]) fails :different_key(4)
+  expect Sketch.combine([stray] + shards) fails :different_key(1)
+}
+
+test "no sketches are refused, and one combines to itself" {
+  expect Sketch.combine([]) fails :no_sketches
+
+  sketch = visitors(0, 999, each(4, 14))
+  expect Sketch.combine([sketch]).to_bytes() == sketch.to_bytes()
+}
+
+data Source { precision: LowPrecision, values: List<u8>, is_made_dense: Bool }
+
+fn Source.sketch(self) -> Sketch {
+  var sketch = Sketch(test_key(), @precision)
+  for value in @values { sketch.add([value]) }
+  if @is_made_dense { sketch.make_dense() }
+  sketch
+}
+
+test "combining gives one sketch of all the values, however they're ordered, grouped or repeated" (
+  first: Source,
+  others: List<Source>,
+) {
+  sources = [first] + others
+  whole = Source {
+    precision: sources.map(source => source.precision).min() else panic("there's a first"),
+    values: sources.flat_map(source => source.values),
+    is_made_dense: sources.any(source => source.is_made_dense),
+  }
+
+  expected = whole.sketch().to_bytes()
+  shards = sources.map(source => source.sketch())
+  expect Sketch.combine(shards).to_bytes() == expected
+  expect Sketch.combine(shards.reversed() + shards).to_bytes() == expected
+  for cut in 1..shards.size {
+    groups = [Sketch.combine(shards[..cut]), Sketch.combine(shards[cut..])]
+    expect Sketch.combine(groups).to_bytes() == expected
+  }
+}
+
+test "sparse shards combine to a dense sketch only if over a quarter of its registers are set" {
+  for count in 0..100 {
+    shards = [sketch_of(0, count / 2, 18), sketch_of(count / 3, count, 13), Sketch(test_key(), 8)]
+    expect Sketch.combine(shards) == sketch_of(0, count, 8)
+  }
+}
+
 test "a few values are counted exactly, however often each is added" {
   var sketch = Sketch(test_key())
   expect sketch.estimate() == 0.0
@@ -374,6 +454,12 @@ test "a lowered sketch holds only the memory that its new precision needs" {
   }
 }
 
+test "a combined sketch holds only the memory that its precision needs" {
+  count = each(3, 1000, 4500, 30_000)
+  shards = [sketch_of(0, count, 18), sketch_of(0, count, 16), sketch_of(0, 3, each(10, 14, 18))]
+  expect holds_only_its_registers(() => Sketch.combine(shards))
+}
+
 test "a saved sketch needs its key, and doesn't hold it" {
   bytes = sketch_of(0, 10, 8, test_key(1)).to_bytes()
   expect Sketch.from_bytes(test_key(2), bytes) fails :different_key
@@ -444,4 +530,9 @@ test "each failure has its own message" {
   expect "{WrongKeySize { size: 3 }}" == "a key needs 16 bytes, but this one has 3"
   expect "{HigherPrecision { requested: 17, current: 16 }}"
     == "a sketch of precision 16 can't be raised to 17"
+  expect "{CombineError.no_sketches}" == "there are no sketches to combine"
+  expect "{CombineError.different_key(4)}"
+    == "the sketch at position 4 has a different key from the first"
+  expect "{CombineError.precision_too_low(3)}"
+    == "the sketch at position 3 has a precision below the least allowed"
 }
