@@ -59,6 +59,15 @@ CombineError is Shown {
   }
 }
 
+// `needed` is how many bytes the sketch saves in at precision 4.
+pub data TooFewBytes { needed: Size }
+
+TooFewBytes is Shown {
+  fn text(self) -> Text {
+    "the sketch needs {@needed} bytes, even at the lowest precision"
+  }
+}
+
 // Makes an empty sketch. At the default precision, it grows to 16 KB, and its error is about 0.8%.
 pub fn Sketch.new(key: Key, precision: Precision = 14) -> Sketch {
   claim result.key == key, result.precision() == precision, not result.is_dense()
@@ -147,6 +156,22 @@ pub fn Sketch.combine(sketches: [Sketch], least_precision: Precision = 4) -> Ske
   var combined = Registers(precision)
   for sketch in sketches { combined.merge(sketch.registers.lowered(precision)) }
   Sketch { key: first.key, registers: combined }
+}
+
+// Returns the sketch lowered to the highest precision at which `to_bytes` gives at most
+// `max_bytes`. If more values are added to the result, it may outgrow them, unless it's dense
+// already.
+pub fn Sketch.fitted(self, max_bytes: Int) -> Sketch fails TooFewBytes {
+  claim terminates
+
+  var fitted = copy @registers
+  while format.saved_size(fitted) > max_bytes {
+    lower = Precision.of(fitted.precision - 1)
+      else fail TooFewBytes { needed: format.saved_size(fitted) }
+    fitted = fitted.lowered(lower)
+  }
+
+  Sketch { key: @key, registers: fitted }
 }
 
 // Returns the sketch's saved form, which has an id for its key, but not the key.

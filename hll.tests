@@ -286,6 +286,47 @@ test "sparse shards combine to a dense sketch only if over a quarter of its regi
   }
 }
 
+test "a dense sketch is fitted to the highest precision that there's room for" {
+  sketch = visitors(0, 99_999, 16)
+  expect sketch.fitted(196_626) == sketch
+  expect sketch.fitted(Int.max_value()) == sketch
+  expect [12_306, 12_305, 4096, 30].map(room => sketch.fitted(room).precision()) == [14, 13, 12, 4]
+  for room in [29, 0, -1, Int.min_value()] {
+    expect sketch.fitted(room) fails TooFewBytes { needed: 30 }
+  }
+}
+
+test "a sparse sketch is fitted by the size of its list" {
+  sketch = visitors(0, 999, 14)
+  expect sketch.fitted(2925) == sketch
+  expect shape(sketch.fitted(2924)) == (13, false, 2853)
+  expect shape(sketch.fitted(1000)) == (10, true, 786)
+
+  empty = Sketch(visitor_key(), 18)
+  expect empty.fitted(18) == empty
+  expect empty.fitted(17) fails TooFewBytes { needed: 18 }
+}
+
+fn fit_error(sketch: Sketch, room: Int) -> TooFewBytes? {
+  _ = sketch.fitted(room) catch e { return e }
+  none
+}
+
+test "for any room, fitting gives the most precise sketch of the same values that fits" (
+  source: Source,
+) {
+  sketch = source.sketch()
+  choices =
+    List.filled_by(source.precision - 3, n => Source { ..source, precision: 4 + n }.sketch())
+  for room in -1..=sketch.to_bytes().size + 1 {
+    if choices.last_where(choice => choice.to_bytes().size <= room) is some(best) {
+      expect sketch.fitted(room) == best
+    } else {
+      expect fit_error(sketch, room) == TooFewBytes { needed: choices[0].to_bytes().size }
+    }
+  }
+}
+
 test "a few values are counted exactly, however often each is added" {
   var sketch = Sketch(test_key())
   expect sketch.estimate() == 0.0
@@ -460,6 +501,13 @@ test "a combined sketch holds only the memory that its precision needs" {
   expect holds_only_its_registers(() => Sketch.combine(shards))
 }
 
+test "a fitted sketch holds only the memory that its new precision needs" {
+  sketch = sketch_of(0, each(3, 1000, 4500, 100_000), 18)
+  for room in [30, 1000, 2900, 13_000, 200_000] {
+    expect holds_only_its_registers(() => sketch.fitted(room))
+  }
+}
+
 test "a saved sketch needs its key, and doesn't hold it" {
   bytes = sketch_of(0, 10, 8, test_key(1)).to_bytes()
   expect Sketch.from_bytes(test_key(2), bytes) fails :different_key
@@ -535,4 +583,5 @@ test "each failure has its own message" {
     == "the sketch at position 4 has a different key from the first"
   expect "{CombineError.precision_too_low(3)}"
     == "the sketch at position 3 has a precision below the least allowed"
+  expect "{TooFewBytes { needed: 30 }}" == "the sketch needs 30 bytes, even at the lowest precision"
 }

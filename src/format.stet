@@ -79,6 +79,16 @@ spec fn holds_updates(bytes: [u8], start: Int, updates: [Update]) -> Bool {
   }
 }
 
+// How many bytes `encode` would return.
+pub fn saved_size(registers: Registers) -> Size {
+  body_size = match registers.layout {
+    :sparse(list) => update_size * list.size
+    :dense(ranks) => packing.packed_size(ranks.size)
+  }
+
+  header_size + body_size + checksum_size
+}
+
 pub fn encode(registers: Registers, key_id: u64) -> List<u8> {
   claim is_saved_form(result, registers, key_id)
 
