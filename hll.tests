@@ -1,5 +1,6 @@
 import codec
 import runtime
+import sim
 import siphash
 import tasks
 
@@ -506,6 +507,27 @@ test "a fitted sketch holds only the memory that its new precision needs" {
   for room in [30, 1000, 2900, 13_000, 200_000] {
     expect holds_only_its_registers(() => sketch.fitted(room))
   }
+}
+
+// Whether the work ever holds a quarter of what dense registers take at precision 17.
+fn needs_much_memory<E: Copy>(work: fn() -> Sketch fails E) -> Bool {
+  limits = tasks.Limits { memory: 32 << 10 }
+  _ = tasks.isolated(limits: limits, () => work()) catch tasks.StopReport(_) { return true }
+  false
+}
+
+test "small sparse sketches are never spread into dense registers, even for a moment" {
+  small = sketch_of(0, 100, 18)
+  shards = [small, sketch_of(50, 150, 17)]
+  expect not needs_much_memory(() => small.lowered(17))
+  expect not needs_much_memory(() => small.fitted(30))
+  expect not needs_much_memory(() => Sketch.combine(shards))
+
+  // A dense one is stopped, which shows that the limit is enforced.
+  sim.allow_panics(1)
+  var dense = copy small
+  dense.make_dense()
+  expect needs_much_memory(() => dense.lowered(17))
 }
 
 test "a saved sketch needs its key, and doesn't hold it" {

@@ -46,6 +46,14 @@ fn main() {
 
       time("{layout} save", 2000, 1, () => F64(other.to_bytes().size))
       time("{layout} load", 2000, 1, () => F64(Sketch.from_bytes(key, saved).register(0)))
+      time("{layout} lower", 2000, 1, () => F64(other.lowered(precision - 4).register(0)))
+      time("{layout} fit", 2000, 1, () => F64(other.fitted(30).register(0)))
     }
+
+    // These are sketches of ten values each, and should cost far less than the dense ones above.
+    archive = List.filled_by(100, n => sketch_of(key, precision, 10 * n, 10 * n + 10))
+    time("small lower", 2000, 1, () => F64(archive[0].lowered(precision - 4).register(0)))
+    time("small fit", 2000, 1, () => F64(archive[0].fitted(30).register(0)))
+    time("small combine", 200, archive.size, () => F64(Sketch.combine(archive).register(0)))
   }
 }
