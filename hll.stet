@@ -7,13 +7,14 @@
 
 pub module
 
-part src/proofs/order, src/proofs/sketch
+part src/proofs/lowered, src/proofs/order, src/proofs/sketch
 
 must not panic
 
 import ./src/estimator
 import ./src/format
 import ./src/keying
+import ./src/lowering { lowered_rank }
 import ./src/registers { Registers }
 import ./src/update { Update, index_of, rank_of }
 
@@ -130,6 +131,9 @@ pub fn Sketch.merge(edit self, other: Sketch) fails MergeError {
 pub fn Sketch.lowered(self, precision: Precision) -> Sketch fails HigherPrecision {
   claim terminates
   claim fails == (precision > @precision())
+  claim if succeeds {
+    result.precision() == precision and result.is_lowered_from(self)
+  }
 
   if precision > @precision() {
     fail HigherPrecision { requested: precision, current: @precision() }
@@ -149,6 +153,8 @@ pub fn Sketch.combine(sketches: [Sketch], least_precision: Precision = 4) -> Ske
 
   var precision = first.precision()
   for at, sketch in sketches {
+    invariant every earlier in sketches[..at] { precision <= earlier.precision() }
+
     if sketch.precision() < least_precision { fail :precision_too_low(at) }
     precision = min(precision, sketch.precision())
   }
@@ -237,4 +243,19 @@ pub spec fn Sketch.matches(self, other: Sketch) -> Bool {
 pub spec fn Sketch.agrees_with(self, other: Sketch) -> Bool {
   @matches(other)
     and every index in 0..@register_count() { @register(index) == other.register(index) }
+}
+
+// What a register would hold if the sketch were lowered to some precision.
+pub spec fn Sketch.register_at(self, precision: Precision, index: Int) -> Int {
+  lowered_rank(@registers.ranks(), @precision() - precision, index)
+}
+
+// Whether this is what the original becomes at this one's precision.
+pub spec fn Sketch.is_lowered_from(self, original: Sketch) -> Bool {
+  @key == original.key
+    and @precision() <= original.precision()
+    and @is_dense() == (original.is_dense() or @is_crowded())
+    and every index in 0..@register_count() {
+      @register(index) == original.register_at(@precision(), index)
+    }
 }

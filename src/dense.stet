@@ -3,6 +3,7 @@
 must not panic
 
 import ./estimator { Histogram, is_histogram }
+import ./lowering { joined_rank }
 import ./page { rank_in }
 import ./update { Update, paired_rank }
 
@@ -81,6 +82,10 @@ inline fn max_bytes(a: u64, b: u64) -> u64 {
 // Returns the registers for a precision that's lower by one.
 pub simd fn halved(ranks: [u8]) -> List<u8> {
   proved require are_ranks(ranks)
+  claim result.size == ranks.size / 2
+  claim every index in 0..result.size {
+    result[index] == joined_rank(ranks[2 * index], ranks[2 * index + 1])
+  }
 
   var halves = List.filled(ranks.size / 2, u8(0))
   for index in 0..halves.size {

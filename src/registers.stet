@@ -4,6 +4,7 @@ must not panic
 
 import ./dense
 import ./estimator { Histogram, is_histogram }
+import ./lowering { is_lowered }
 import ./sparse { Sparse }
 import ./update { Index, Precision, Rank, Update, max_rank, register_count }
 
@@ -149,13 +150,17 @@ fn Registers.merge_into(self, edit ranks: [u8]) {
 
 // Returns the registers that the same hashes would have set at a lower precision.
 pub fn Registers.lowered(self, precision: Precision) -> Registers {
-  require precision <= @precision
+  proved require precision <= @precision
   claim result.precision == precision
+  claim result.is_dense() == (@is_dense() or result.is_crowded())
+  claim is_lowered(result.ranks(), @ranks(), @precision - precision)
 
+  proof sparse_is_not_crowded(self)
   if precision == @precision { return self }
   match @layout {
     :sparse(list) => {
       lowered = list.lowered(precision)
+      proof sparse.size_counts_set_registers(lowered)
       if lowered.size > sparse_limit(precision) {
         Registers { precision, layout: :dense(to_dense(lowered)) }
       } else {
@@ -164,7 +169,13 @@ pub fn Registers.lowered(self, precision: Precision) -> Registers {
     }
     :dense(ranks) => {
       var lowered = dense.halved(ranks)
-      for _ in 1..@precision - precision { lowered = dense.halved(lowered) }
+      for steps in 1..@precision - precision {
+        invariant lowered.size == 1 << (@precision - steps), is_lowered(lowered, ranks, steps)
+        invariant every rank in lowered { rank <= 65 - @precision + steps }
+
+        lowered = dense.halved(lowered)
+      }
+
       Registers { precision, layout: :dense(lowered) }
     }
   }
@@ -195,4 +206,10 @@ pub proof fn same_ranks_same_registers(a: Registers, b: Registers) {
   if a.layout is :sparse(first) and b.layout is :sparse(second) {
     sparse.same_ranks_same_list(first, second)
   }
+}
+
+pub proof fn sparse_is_not_crowded(registers: Registers) {
+  claim if registers.is_crowded() { registers.is_dense() }
+
+  if registers.layout is :sparse(list) { sparse.size_counts_set_registers(list) }
 }

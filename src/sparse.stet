@@ -9,6 +9,7 @@ must not panic
 
 import ./dense
 import ./estimator { Histogram, is_histogram }
+import ./lowering { index_after, lowered_rank, lowered_rank_in, rank_after }
 import ./page { is_ordered, rank_in }
 import ./update { Index, Precision, Rank, Update, register_count }
 
@@ -154,16 +155,36 @@ pub fn Sparse.merge_into(self, edit ranks: [u8]) {
 // Returns the list that the same hashes would have made at a lower precision.
 pub fn Sparse.lowered(self, precision: Precision) -> Sparse {
   require precision <= @precision
+  spec steps = @precision - precision
+
   claim result.precision == precision
+  claim every index in 0..register_count(precision) {
+    result.rank(index) == lowered_rank(@ranks(), steps, index)
+  } by {
+    lists_its_registers(result)
+    lowering.updates_lower_like_registers(@updates(), @ranks(), steps, index)
+  }
 
   var kept = List<Update>(), previous = -1
   kept.reserve_exact(@size)
-  for updates in @pages {
-    for update in updates {
+  proof lists_its_registers(self)
+  spec var done: [Update] = []
+  for number, updates in @pages {
+    invariant done == joined(@pages[..number])
+    invariant are_lowered(kept, previous, done, steps, precision)
+
+    proof pages_join_up(@pages[..number + 1], @precision)
+    for at, update in updates {
+      invariant done == joined(@pages[..number]) + updates[..at]
+      invariant are_lowered(kept, previous, done, steps, precision)
+
       // Of the updates that now share a register, the first has the highest rank.
       lowered = update.lowered(@precision, precision)
+      proof lowering.an_update_is_lowered_in_steps(update, @precision, precision)
+      proof lowering_one_more(kept, previous, done, update, lowered, steps, precision)
       if lowered.index() > previous { kept.push(lowered) }
       previous = lowered.index()
+      spec done = done + [update]
     }
   }
 

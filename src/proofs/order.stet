@@ -7,7 +7,11 @@ part of hll
 
 // Whether this is the sketch of just these values, and is dense only because it has to be.
 pub spec fn Sketch.is_sketch_of(self, values: [List<u8>]) -> Bool {
-  @is_dense() == @is_crowded() and every index in 0..@register_count() {
+  @is_dense() == @is_crowded() and @has_registers_of(values)
+}
+
+pub spec fn Sketch.has_registers_of(self, values: [List<u8>]) -> Bool {
+  every index in 0..@register_count() {
     @register(index) == highest_rank(@key, @precision(), values, index)
   }
 }

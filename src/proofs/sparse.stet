@@ -84,3 +84,39 @@ proof fn pushing_on_last_used_page(pages: [List<Update>], number: Int, update: U
     pushing_on_last_used_page(pages[..pages.size - 1], number, update)
   }
 }
+
+// Whether `kept` is a sparse list of what `done` becomes in some steps, and ends at `previous`.
+spec fn are_lowered(
+  kept: [Update],
+  previous: Int,
+  done: [Update],
+  steps: Int,
+  precision: Precision,
+) -> Bool {
+  are_sparse(kept, precision)
+    and previous == (if done.last() is some(last) { index_after(last, steps) } else { -1 })
+    and (every update in kept { update.index() <= previous })
+    and every index: Int { rank_in(kept, index) == lowered_rank_in(done, steps, index) }
+}
+
+proof fn lowering_one_more(
+  kept: [Update],
+  previous: Int,
+  done: [Update],
+  update: Update,
+  lowered: Update,
+  steps: Int,
+  precision: Precision,
+) {
+  require are_lowered(kept, previous, done, steps, precision)
+  require if done.last() is some(last) { last.index() < update.index() and last.rank() > 0 }
+  require update.rank() > 0, lowered.fits(precision)
+  require lowered.index() == index_after(update, steps), lowered.rank() == rank_after(update, steps)
+  claim if lowered.index() > previous {
+    are_lowered(kept + [lowered], lowered.index(), done + [update], steps, precision)
+  } else {
+    are_lowered(kept, lowered.index(), done + [update], steps, precision)
+  }
+
+  if done.last() is some(last) { lowering.lowering_keeps_order(last, update, steps) }
+}
