@@ -7,7 +7,7 @@
 
 pub module
 
-part src/proofs/lowered, src/proofs/order, src/proofs/sketch
+part src/proofs/combined, src/proofs/lowered, src/proofs/order, src/proofs/sketch
 
 must not panic
 
@@ -146,21 +146,57 @@ pub fn Sketch.lowered(self, precision: Precision) -> Sketch fails HigherPrecisio
 // coarse sketch makes the whole result coarse, so give the least precision that you'll accept.
 pub fn Sketch.combine(sketches: [Sketch], least_precision: Precision = 4) -> Sketch
     fails CombineError {
+  spec has_one_key = every sketch in sketches { sketch.key == sketches[0].key }
+
   claim terminates
+  claim if succeeds {
+    result.is_combined_from(sketches) and result.precision() >= least_precision
+  }
+
+  claim (fails :no_sketches) == sketches.is_empty()
+  claim (fails :different_key(_)) == not has_one_key
+  claim (fails :precision_too_low(_))
+    == (has_one_key and any sketch in sketches { sketch.precision() < least_precision })
+  claim if fails :different_key(at) {
+    sketches.find_where(sketch => sketch.key != sketches[0].key) == at
+  }
+
+  claim if fails :precision_too_low(at) {
+    sketches.find_where(sketch => sketch.precision() < least_precision) == at
+  }
 
   first = sketches.first() else fail :no_sketches
   if sketches.find_where(sketch => sketch.key != first.key) is some(at) { fail :different_key(at) }
 
   var precision = first.precision()
   for at, sketch in sketches {
-    invariant every earlier in sketches[..at] { precision <= earlier.precision() }
+    invariant every earlier in sketches[..at] {
+      least_precision <= earlier.precision() and precision <= earlier.precision()
+    }
+
+    invariant any each in sketches { each.precision() == precision }
 
     if sketch.precision() < least_precision { fail :precision_too_low(at) }
     precision = min(precision, sketch.precision())
   }
 
   var combined = Registers(precision)
-  for sketch in sketches { combined.merge(sketch.registers.lowered(precision)) }
+  proof registers.sparse_is_not_crowded(combined)
+  for at, sketch in sketches {
+    invariant combined.precision == precision
+    invariant combined.is_dense()
+      == (sketches[..at].any(each => each.is_dense()) or combined.is_crowded())
+    invariant every index in 0..combined.count() {
+      combined.rank(index) == highest_register(sketches[..at], precision, index)
+    }
+
+    spec before = combined
+    lowered = sketch.registers.lowered(precision)
+    combined.merge(lowered)
+    proof higher_ranks_set_more(before.ranks(), combined.ranks())
+    proof higher_ranks_set_more(lowered.ranks(), combined.ranks())
+  }
+
   Sketch { key: first.key, registers: combined }
 }
 
@@ -258,4 +294,27 @@ pub spec fn Sketch.is_lowered_from(self, original: Sketch) -> Bool {
     and every index in 0..@register_count() {
       @register(index) == original.register_at(@precision(), index)
     }
+}
+
+// Whether this has the sketches' one key, their lowest precision, and their highest ranks.
+pub spec fn Sketch.is_combined_from(self, sketches: [Sketch]) -> Bool {
+  (every sketch in sketches { sketch.key == @key and sketch.precision() >= @precision() })
+    and sketches.any(sketch => sketch.precision() == @precision())
+    and @is_dense() == (sketches.any(sketch => sketch.is_dense()) or @is_crowded())
+    and every index in 0..@register_count() {
+      @register(index) == highest_register(sketches, @precision(), index)
+    }
+}
+
+// The highest rank that any of the sketches would have in a register, at some precision.
+pub spec fn highest_register(sketches: [Sketch], precision: Precision, index: Int) -> Int {
+  claim result >= 0
+  claim every sketch in sketches { sketch.register_at(precision, index) <= result }
+  claim result == 0 or any sketch in sketches { sketch.register_at(precision, index) == result }
+
+  last = sketches.last() else return 0
+  max(
+    highest_register(sketches[..sketches.size - 1], precision, index),
+    last.register_at(precision, index),
+  )
 }

@@ -129,10 +129,11 @@ pub proof fn a_hash_moves_one_step(hash: u64, precision: Precision) {
     == if index_of(hash, precision) % 2 == 0 { rank_of(hash, precision) + 1 } else { 1 } by bits
 }
 
-// Lowering never makes the share of registers that are set any smaller.
+// Lowering never makes the share of registers that are set any smaller, nor does raising them.
 pub proof fn crowded_stays_crowded(lowered: [u8], ranks: [u8], from: Precision, to: Precision) {
   require to <= from, ranks.size == 1 << from, lowered.size == 1 << to
-  require is_lowered(lowered, ranks, from - to), 4 * ranks.count(rank => rank > 0) > ranks.size
+  require every index, rank in lowered { rank >= lowered_rank(ranks, from - to, index) }
+  require 4 * ranks.count(rank => rank > 0) > ranks.size
   claim 4 * lowered.count(rank => rank > 0) > lowered.size
 
   set_count_counts(ranks, ranks, 0)
@@ -147,8 +148,12 @@ spec fn set_count(ranks: [u8], steps: Int, end: Int) -> Int {
 }
 
 proof fn set_count_counts(lowered: [u8], ranks: [u8], steps: Int) {
-  require is_lowered(lowered, ranks, steps)
-  claim lowered.count(rank => rank > 0) == set_count(ranks, steps, lowered.size)
+  spec count = lowered.count(rank => rank > 0)
+
+  require every index, rank in lowered { rank >= lowered_rank(ranks, steps, index) }
+
+  claim count >= set_count(ranks, steps, lowered.size)
+  claim if is_lowered(lowered, ranks, steps) { count == set_count(ranks, steps, lowered.size) }
 
   if lowered.size > 0 { set_count_counts(lowered[..lowered.size - 1], ranks, steps) }
 }
