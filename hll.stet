@@ -7,7 +7,7 @@
 
 pub module
 
-part src/proofs/combined, src/proofs/lowered, src/proofs/order, src/proofs/sketch
+part src/proofs/combined, src/proofs/fitted, src/proofs/lowered, src/proofs/order, src/proofs/sketch
 
 must not panic
 
@@ -205,16 +205,42 @@ pub fn Sketch.combine(sketches: [Sketch], least_precision: Precision = 4) -> Ske
 // already.
 pub fn Sketch.fitted(self, max_bytes: Int) -> Sketch fails TooFewBytes {
   claim terminates
-
-  var fitted = copy @registers
-  while format.saved_size(fitted) > max_bytes {
-    lower = Precision.of(fitted.precision - 1)
-      else fail TooFewBytes { needed: format.saved_size(fitted) }
-    fitted = fitted.lowered(lower)
+  claim if succeeds {
+    result.is_lowered_from(self) and result.to_bytes().size <= max_bytes
   }
 
-  Sketch { key: @key, registers: fitted }
+  claim if succeeds { @is_too_large_above(result.precision(), max_bytes) }
+  claim if fails TooFewBytes { needed } {
+    needed > max_bytes and @is_too_large_above(4, max_bytes) and every lowest: Sketch {
+      if lowest.is_lowered_from(self) and lowest.precision() == 4 { lowest.saved_size() == needed }
+    }
+  }
+
+  var fitted = copy self
+  proof a_sketch_is_lowered_from_itself(self)
+  while fitted.saved_size() > max_bytes {
+    invariant fitted.is_lowered_from(self), @is_too_large_above(fitted.precision(), max_bytes)
+    decreases fitted.precision()
+
+    spec before = fitted
+    prove every other: Sketch {
+      if other.is_lowered_from(self) and other.precision() == before.precision() {
+        identical(other, before)
+      }
+    } by {
+      only_one_is_lowered(self, other, before)
+    }
+
+    lower = Precision.of(fitted.precision() - 1)
+      else fail TooFewBytes { needed: fitted.saved_size() }
+    fitted.registers = fitted.registers.lowered(lower)
+    proof lowering_goes_on(self, before, fitted)
+  }
+
+  fitted
 }
+
+fn Sketch.saved_size(self) -> Size { format.saved_size(@registers) }
 
 // Returns the sketch's saved form, which has an id for its key, but not the key.
 pub fn Sketch.to_bytes(self) -> List<u8> {
@@ -294,6 +320,15 @@ pub spec fn Sketch.is_lowered_from(self, original: Sketch) -> Bool {
     and every index in 0..@register_count() {
       @register(index) == original.register_at(@precision(), index)
     }
+}
+
+// Whether the sketch saves in more than `max_bytes`, if it's lowered to any precision above this.
+pub spec fn Sketch.is_too_large_above(self, precision: Precision, max_bytes: Int) -> Bool {
+  every other: Sketch {
+    if other.is_lowered_from(self) and other.precision() > precision {
+      other.saved_size() > max_bytes
+    }
+  }
 }
 
 // Whether this has the sketches' one key, their lowest precision, and their highest ranks.

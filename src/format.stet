@@ -91,6 +91,7 @@ pub fn saved_size(registers: Registers) -> Size {
 
 pub fn encode(registers: Registers, key_id: u64) -> List<u8> {
   claim is_saved_form(result, registers, key_id)
+  claim result.size == saved_size(registers)
 
   var out = copy magic.bytes
   out.extend([

@@ -120,6 +120,25 @@ proof fn no_steps_change_nothing(updates: [Update], steps: Int, index: Int) {
   }
 }
 
+pub proof fn steps_add_up(
+  part_way: [u8],
+  ranks: [u8],
+  from: Precision,
+  middle: Precision,
+  to: Precision,
+  index: Int,
+) {
+  require to <= middle <= from, 0 <= index < 1 << to
+  require part_way.size == 1 << middle, is_lowered(part_way, ranks, from - middle)
+  claim lowered_rank(part_way, middle - to, index) == lowered_rank(ranks, from - to, index)
+  decreases middle - to
+
+  if to < middle {
+    steps_add_up(part_way, ranks, from, middle, to + 1, 2 * index)
+    steps_add_up(part_way, ranks, from, middle, to + 1, 2 * index + 1)
+  }
+}
+
 // A hash's index loses its last bit to the front of the bits that its rank is read from.
 pub proof fn a_hash_moves_one_step(hash: u64, precision: Precision) {
   require precision > 4
