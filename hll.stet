@@ -183,7 +183,6 @@ pub fn Sketch.combine(sketches: [Sketch], least_precision: Precision = 4) -> Ske
   var combined = Registers(precision)
   proof registers.sparse_is_not_crowded(combined)
   for at, sketch in sketches {
-    invariant combined.precision == precision
     invariant combined.is_dense()
       == (sketches[..at].any(each => each.is_dense()) or combined.is_crowded())
     invariant every index in 0..combined.count() {
@@ -219,6 +218,7 @@ pub fn Sketch.fitted(self, max_bytes: Int) -> Sketch fails TooFewBytes {
   var fitted = copy self
   proof a_sketch_is_lowered_from_itself(self)
   while fitted.saved_size() > max_bytes {
+    // Each precision above this one has been tried.
     invariant fitted.is_lowered_from(self), @is_too_large_above(fitted.precision(), max_bytes)
     decreases fitted.precision()
 

@@ -156,7 +156,7 @@ pub proof fn crowded_stays_crowded(lowered: [u8], ranks: [u8], from: Precision, 
   claim 4 * lowered.count(rank => rank > 0) > lowered.size
 
   set_count_counts(ranks, ranks, 0)
-  set_count_counts(lowered, ranks, from - to)
+  set_count_counts(lowered, ranks, from - to)  // This ties the next lemma's count to the claim's.
   a_quarter_stays_set(ranks, from, to)
 }
 

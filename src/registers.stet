@@ -155,7 +155,6 @@ pub fn Registers.lowered(self, precision: Precision) -> Registers {
   claim result.is_dense() == (@is_dense() or result.is_crowded())
   claim is_lowered(result.ranks(), @ranks(), @precision - precision)
 
-  proof sparse_is_not_crowded(self)
   if precision == @precision { return self }
   match @layout {
     :sparse(list) => {

@@ -174,8 +174,8 @@ pub fn Sparse.lowered(self, precision: Precision) -> Sparse {
     invariant are_lowered(kept, previous, done, steps, precision)
 
     proof pages_join_up(@pages[..number + 1], @precision)
-    for at, update in updates {
-      invariant done == joined(@pages[..number]) + updates[..at]
+    for update in updates {
+      // `kept` is what the updates that have been read become.
       invariant are_lowered(kept, previous, done, steps, precision)
 
       // Of the updates that now share a register, the first has the highest rank.

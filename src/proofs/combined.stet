@@ -93,24 +93,12 @@ proof fn a_group_can_be_opened(
   require part_way.is_combined_from(group), grouped.is_combined_from(before + [part_way] + after)
   claim grouped.is_combined_from(before + group + after)
 
-  prove (before + [part_way] + after)[before.size] == part_way
-
   combined_stays_crowded(grouped, before + [part_way] + after, part_way)
   prove every index in 0..grouped.register_count() {
     grouped.register(index) == highest_register(before + group + after, grouped.precision(), index)
   } by {
     combined_is_lowered(part_way, group, grouped.precision(), index)
-    highest_of_both(before + group, after, grouped.precision(), index)
-    highest_of_both(before, group, grouped.precision(), index)
-    highest_of_both(before + [part_way], after, grouped.precision(), index)
   }
-}
-
-proof fn highest_of_both(a: [Sketch], b: [Sketch], precision: Precision, index: Int) {
-  claim highest_register(a + b, precision, index)
-    == max(highest_register(a, precision, index), highest_register(b, precision, index))
-
-  if b.size > 0 { highest_of_both(a, b[..b.size - 1], precision, index) }
 }
 
 proof fn combined_stays_crowded(combined: Sketch, sketches: [Sketch], sketch: Sketch) {

@@ -37,9 +37,7 @@ fn made_of(key: Key, precision: Precision, is_made_dense: Bool, values: [List<u8
   proof registers.sparse_is_not_crowded(sketch.registers)
   if is_made_dense { sketch.make_dense() }
   for at, value in values {
-    invariant sketch.key == key, sketch.precision() == precision
     invariant sketch.has_registers_of(values[..at])
-    invariant sketch.is_dense() == (is_made_dense or sketch.is_crowded())
 
     spec before = sketch
     sketch.add(value)
