@@ -31,7 +31,10 @@ demo/main.stet is a longer example, and bench/main.stet times each call. Build o
 | `Sketch(key, precision = 14)` | Makes an empty sketch with 2^precision registers. The precision is from 4 to 18. |
 | `add(value)` | Counts some text or bytes. |
 | `estimate()` | Returns the estimated number of distinct values, as an F64. |
-| `merge(other)` | Counts all that another sketch has. It fails with `:different_key` or `:different_precision`. |
+| `merge(other)` | Counts all that another sketch has. It fails with `:different_key`, or else `:different_precision`. |
+| `lowered(precision)` | Returns the sketch that the same values would have made at that precision. It fails with `HigherPrecision` for one above the sketch's own. |
+| `Sketch.combine(sketches, least_precision = 4)` | Returns a sketch of all their values, at the lowest precision in the list. It fails with `:no_sketches`, `:different_key(position)`, or else `:precision_too_low(position)`. The position, from 0, is the first at fault. |
+| `fitted(max_bytes)` | Returns the sketch lowered to the highest precision that saves in that many bytes. It fails with `TooFewBytes`, whose `needed` is the size at precision 4. |
 | `to_bytes()` | Saves the sketch, without its key. The format is at the top of src/format.stet. |
 | `Sketch.from_bytes(key, bytes)` | Loads one. It fails with `:not_a_sketch`, `:unknown_version(n)`, `:damaged` or `:different_key`. |
 | `make_dense()` | Skips the sparse stage, which makes the first adds faster, and takes the full memory at once. |
@@ -52,12 +55,33 @@ At precision 14, on one server core, adding a short value takes about 20 ns, or 
 - The checksum in a saved sketch catches accidents but not forgery. Anyone who has seen one can forge another without the key, and merging it can make your estimate infinite. So load sketches only from shards and storage that you trust.
 - A saved sketch's key id lets anyone test guesses at the secret, so use random bytes and not a password.
 
+## Changing precision
+`merge` refuses sketches of different precisions, so that nobody loses accuracy without asking. To ask, combine them. With the `key` from above:
+
+    var web = hll.Sketch(key, 16), app = hll.Sketch(key, 14)
+    for n in 0..60_000 { web.add("v{n}") }
+    for n in 40_000..100_000 { app.add("v{n}") }
+
+    // This has precision 14. A stray shard below that is refused, and can't spoil the figure.
+    total = hll.Sketch.combine([web, app], least_precision: 14)
+    Console.print("about {total.estimate().round()} visitors")  // about 100,000
+
+    // This is for a column of 4,096 bytes. It has precision 12, and saves in 3,090.
+    archived = total.fitted(4096)
+    Console.print("precision {archived.precision()}, in {archived.to_bytes().size} bytes")
+
+**Lowering costs accuracy, and can't be undone.** Each step down halves the registers, and multiplies the standard error by about 1.4, so going from 14 to 10 takes it from 0.8% to 3.3%. That's just the error of a sketch that had the lower precision from the start. Nothing raises a precision again, and whatever a lowered sketch is combined with comes down to it too, even if it's empty. So keep the original for as long as you may want its accuracy.
+
+`lowered`, `combine` and `fitted` each return a new, ordinary sketch under the same key, and leave yours as they were. It's dense if one that it came from is, or more than a quarter of its registers are set, and it holds only the memory that's given above for its new precision. A fitted sketch that's still sparse can outgrow its bytes if you add to it, so fit it last.
+
+The work on a sparse sketch goes by the length of its list. At precision 18, lowering a sketch of ten values takes about 0.3 µs, and fitting it up to 3 µs, where a dense one takes up to 40 µs.
+
 ## What's proved
 Adding and merging:
 - For any hash, the register index is below the register count, and the rank is from 1 to 65 minus the precision. No sketch has a higher rank, even one that was loaded.
 - The index is the hash's top bits, and the rank is the position of the first 1 among the rest. Adding a value raises that register to that rank, if it's higher, and leaves the others alone. Adding it again changes no register.
 - A merge leaves each register at the higher of the two. So either order gives the same registers, merging a sketch with itself changes none, and merging two shards gives the registers of one sketch of all their values.
-- A merge fails exactly when the keys or the precisions differ, and then changes nothing.
+- A merge fails exactly when the keys or the precisions differ, and then changes nothing. It reports the keys whenever they differ.
 - The default precision is 14.
 
 Sparse and dense:
@@ -65,20 +89,28 @@ Sparse and dense:
 - After an add or a merge, a sketch is dense exactly if it was already, or the other sketch was, or more than a quarter of its registers are set.
 - Merging dense registers a word at a time gives the same result as merging them one at a time.
 
+Lowering, combining and fitting:
+- A lowered sketch has the same key, and is the one that the same values would have made at that precision from the start, so it saves as the same bytes. If the original was made dense early, it's the one that was made dense early too.
+- Lowering is refused exactly when the precision is higher. The same precision changes nothing, and lowering in two steps gives what one step does.
+- A combined sketch has the list's one key and its lowest precision, and each register is the highest that any of the sketches has when it's lowered to that. It saves as the same bytes in any order or grouping, and with any sketch repeated. If none of them was made dense early, it's just the sketch of all their values.
+- Combining is refused exactly when the list is empty, a key differs or a precision is below the least, in that order, and the position is the first at fault.
+- A lowered or combined sketch is dense exactly if one that it came from is, or more than a quarter of its registers are set.
+- A fitted sketch is the original lowered, saves in no more bytes than you allowed, and no higher precision, up to the original's, would have. Fitting is refused exactly when no precision fits, and then gives the size at precision 4.
+
 Saving and loading:
 - `to_bytes` writes the format that's at the top of src/format.stet.
 - A saved sketch loads under its key, exactly as it was. Bytes only load if they're just what the loaded sketch would save as.
 - Sketches of the same values, with the same key and precision, save as the same bytes, however the values were ordered, repeated or shared among shards. That leaves out a sketch that `make_dense` made dense early, and any that it's merged into.
 - A saved sketch with any one byte changed is refused. An undamaged one is refused with `:different_key` under a key that has another id.
 
-No value or saved bytes can make a call panic, short of running out of memory. `register` does require an index that's in range, and `Sketch` a precision that is. Adding, merging, estimating, saving and loading always finish.
+No value or saved bytes can make a call panic, short of running out of memory. `register` does require an index that's in range, and `Sketch`, `lowered` and `combine` a precision that is. Adding, merging, lowering, combining, fitting, estimating, saving and loading always finish.
 
-The proofs take a value's hash and a key's id as given, and rely on the claims of Stet's own library, such as its CRC-32's. They follow the estimate as far as the number of registers that have each rank, and no further. The laws that take several calls are in proved.stet, src/proofs/sketch.stet and src/proofs/order.stet.
+The proofs take a value's hash and a key's id as given, and rely on the claims of Stet's own library, such as its CRC-32's. They follow the estimate as far as the number of registers that have each rank, and no further. The laws that take several calls are in proved.stet and src/proofs/.
 
 ## What's only tested
 - That the hash is SipHash-2-4 under your key, and that values crafted for one key don't skew the count under another.
 - That a key's id is the one that version 1 saved, and that other keys have other ids. An id has 64 bits, so two keys can share one by chance.
 - The formula that turns those numbers of registers into an estimate. It's compared with a separate implementation. Its accuracy is tested on up to ten million real values under one key, on up to 2,000 under each of 200 keys, and on the expected registers for up to 2^64.
-- How much memory a sketch holds.
+- How much memory a sketch holds, and that lowering, combining or fitting a small sparse one never takes a dense one's. The times above are only measured.
 - That a saved sketch which is cut short or added to is refused. Damage to more than one byte can get past a CRC-32, about once in four billion times.
-- Which failure damaged bytes give, which one a merge gives if just the key or just the precision differs, and their messages.
+- Which failure damaged bytes give, the two precisions in a `HigherPrecision`, and every failure's message.
