@@ -15,6 +15,7 @@ import ./src/estimator
 import ./src/format
 import ./src/keying
 import ./src/lowering { lowered_rank }
+import ./src/range
 import ./src/registers { Registers }
 import ./src/update { Update, index_of, rank_of }
 
@@ -24,6 +25,7 @@ pub type Precision = update.Precision
 pub type Key = keying.Key
 pub type WrongKeySize = keying.WrongKeySize
 pub type LoadError = format.LoadError
+pub type EstimateRange = range.EstimateRange
 
 pub type Sketch { key: Key, registers: Registers }
 
@@ -102,6 +104,14 @@ pub fn Sketch.estimate(self) -> F64 {
   claim terminates
 
   estimator.estimate(@registers.histogram(), @precision())
+}
+
+// Returns a low and a high estimate, which are whole numbers, or infinite if the estimate is. They
+// aren't a guarantee: the true count falls outside them about one time in twenty, or less often.
+pub fn Sketch.estimate_range(self) -> EstimateRange {
+  claim terminates
+
+  range.estimate_range(@registers.histogram(), @precision())
 }
 
 // Counts every value that the other sketch has counted, as if each had been added to this one.
