@@ -92,6 +92,7 @@ test "sparse and dense sketches of the same values agree" {
   sparse = sketch_of(0, count, precision)
   expect ranks_of(sparse) == ranks_of(dense)
   expect sparse.estimate() == dense.estimate()
+  expect sparse.estimate_range() == dense.estimate_range()
 }
 
 test "another key puts the same values in other registers" {
@@ -455,6 +456,18 @@ test "the low and high estimates can be infinite, or too large for an Int" {
     low_and_high(from_hex("484c4c0104010d103af30ba11bd27ddff77ddff77ddff77ddff3dbde9169"))
   expect (low / 1e19).to_fixed(4) == "3.2007"
   expect (high / 1e20).to_fixed(4) == "1.0136"
+}
+
+test "the range is whole numbers around the estimate, and asking for it changes nothing" (
+  source: Source,
+) {
+  sketch = source.sketch()
+  (low, high) = low_and_high(sketch)
+  expect low == low.round() and high == high.round()
+  expect low <= sketch.estimate().round() <= high
+
+  unasked = source.sketch()
+  expect sketch.estimate() == unasked.estimate() and sketch.to_bytes() == unasked.to_bytes()
 }
 
 test "values that were crafted for one key don't inflate the count under another" {

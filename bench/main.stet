@@ -44,6 +44,11 @@ fn main() {
         sketch.estimate()
       })
 
+      time("{layout} range", 2000, 1, () => {
+        sketch.add("again")
+        sketch.estimate_range().high
+      })
+
       time("{layout} save", 2000, 1, () => F64(other.to_bytes().size))
       time("{layout} load", 2000, 1, () => F64(Sketch.from_bytes(key, saved).register(0)))
       time("{layout} lower", 2000, 1, () => F64(other.lowered(precision - 4).register(0)))
