@@ -109,7 +109,13 @@ pub fn Sketch.estimate(self) -> F64 {
 // Returns a low and a high estimate, which are whole numbers, or infinite if the estimate is. They
 // aren't a guarantee: the true count falls outside them about one time in twenty, or less often.
 pub fn Sketch.estimate_range(self) -> EstimateRange {
+  spec set_count = @set_count()
+  spec margin = (if @is_crowded() { 2.08 } else { 1.5 }) / F64(@register_count()).sqrt()
+
   claim terminates
+  claim identical(result.low, max((@estimate() / (1.0 + margin)).floor(), F64(set_count)))
+  claim identical(result.high, (@estimate() / (1.0 - margin)).ceil())
+  claim result.is_around(@estimate(), set_count)
 
   range.estimate_range(@registers.histogram(), @precision())
 }
@@ -297,6 +303,9 @@ pub fn Sketch.register(self, index: Int) -> u8 {
 
   @registers.rank(index)
 }
+
+// How many registers a value has landed in.
+pub spec fn Sketch.set_count(self) -> Int { @registers.ranks().count(rank => rank > 0) }
 
 // Whether more than a quarter of the registers are set, which is too many for a sparse sketch.
 pub spec fn Sketch.is_crowded(self) -> Bool { @registers.is_crowded() }

@@ -2,13 +2,19 @@
 
 part of hll
 
-// The estimate is the same to the last bit, whether each sketch is sparse or dense.
+// The estimates are the same to the last bit, whether each sketch is sparse or dense.
 pub proof fn estimate_ignores_storage(a: Sketch, b: Sketch) {
   require a.agrees_with(b)
   claim identical(a.estimate(), b.estimate())
+  claim identical(a.estimate_range(), b.estimate_range())
 
   prove a.registers.ranks() == b.registers.ranks()
   prove a.registers.histogram() == b.registers.histogram()
+}
+
+pub proof fn an_empty_sketch_has_a_range_of_zero(sketch: Sketch) {
+  require sketch.set_count() == 0
+  claim sketch.estimate_range().low == 0.0, sketch.estimate_range().high == 0.0
 }
 
 // Two sketches that agree, and are stored the same way, differ in nothing.
