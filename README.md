@@ -31,6 +31,7 @@ demo/main.stet is a longer example, and bench/main.stet times each call. Build o
 | `Sketch(key, precision = 14)` | Makes an empty sketch with 2^precision registers. The precision is from 4 to 18. |
 | `add(value)` | Counts some text or bytes. |
 | `estimate()` | Returns the estimated number of distinct values, as an F64. |
+| `estimate_range()` | Returns an `EstimateRange`, whose `low` and `high` say how far off the estimate may be. It never fails. |
 | `merge(other)` | Counts all that another sketch has. It fails with `:different_key`, or else `:different_precision`. |
 | `lowered(precision)` | Returns the sketch that the same values would have made at that precision. It fails with `HigherPrecision` for one above the sketch's own. |
 | `Sketch.combine(sketches, least_precision = 4)` | Returns a sketch of all their values, at the lowest precision in the list. It fails with `:no_sketches`, `:different_key(position)`, or else `:precision_too_low(position)`. The position, from 0, is the first at fault. |
@@ -48,12 +49,29 @@ A sketch starts as a sparse list. For each register that's set, that takes 4 byt
 | 14 | 0.8% | 16 KB | 12,306 bytes |
 | 18 | 0.2% | 256 KB | 196,626 bytes |
 
-At precision 14, on one server core, adding a short value takes about 20 ns, or 90 ns while the sketch is sparse. Merging two dense sketches takes 0.7 µs, and an estimate 10 µs.
+At precision 14, on one server core, adding a short value takes about 20 ns, or 90 ns while the sketch is sparse. Merging two dense sketches takes 0.7 µs, and an estimate, or its range, 10 µs.
 
 **What the key doesn't protect.**
 - Someone who can add values and then watch the count change can learn which values raise it. A rounded estimate is enough, and so are the registers or the saved bytes, so don't show those to clients as they change. What they learn inflates other sketches under the same key too, until you change the key.
 - The checksum in a saved sketch catches accidents but not forgery. Anyone who has seen one can forge another without the key, and merging it can make your estimate infinite. So load sketches only from shards and storage that you trust.
 - A saved sketch's key id lets anyone test guesses at the secret, so use random bytes and not a password.
+
+## A low and a high estimate
+To tell a rise from noise, look at the range. With the `key` from above:
+
+    var today = hll.Sketch(key, 16)
+    for n in 0..100_000 { today.add("v{n}") }
+
+    range = today.estimate_range()
+    Console.print("{range.low} to {range.high} visitors")  // such as 99724 to 101359
+
+**The two figures aren't a guarantee.** The true count falls outside them about one time in twenty, or less often.
+
+With m registers, the margin is 1.5 / √m for a sparse sketch, and 2.08 / √m, or twice the standard error, for a dense one. A sketch that was made dense early keeps the smaller margin until more than a quarter of its registers are set, so `make_dense` changes no figure. One that was lowered, combined or fitted goes by its own precision.
+- `low` is estimate / (1 + margin), rounded down, or the number of registers that are set if that's more.
+- `high` is estimate / (1 − margin), rounded up.
+
+Both are whole, but are F64s, since they can be as large as the estimate. They're 0 for an empty sketch, and infinite if the estimate is.
 
 ## Changing precision
 `merge` refuses sketches of different precisions, so that nobody loses accuracy without asking. To ask, combine them. With the `key` from above:
@@ -85,7 +103,7 @@ Adding and merging:
 - The default precision is 14.
 
 Sparse and dense:
-- A sparse and a dense sketch of the same values agree register by register, and give the same estimate to the last bit.
+- A sparse and a dense sketch of the same values agree register by register, and give the same estimate, low estimate and high estimate to the last bit.
 - After an add or a merge, a sketch is dense exactly if it was already, or the other sketch was, or more than a quarter of its registers are set.
 - Merging dense registers a word at a time gives the same result as merging them one at a time.
 
@@ -97,20 +115,27 @@ Lowering, combining and fitting:
 - A lowered or combined sketch is dense exactly if one that it came from is, or more than a quarter of its registers are set.
 - A fitted sketch is the original lowered, saves in no more bytes than you allowed, and no higher precision, up to the original's, would have. Fitting is refused exactly when no precision fits, and then gives the size at precision 4.
 
+The low and high estimates:
+- They follow from the estimate, the sketch's own precision and the number of registers that are set, by the formulas above. Both are 0 for an empty sketch, and infinite if the estimate is.
+- The rounded estimate is from the low one to the high one, provided that the estimate is from 0 to 10^30 and doesn't round to less than the number of registers that are set. That every finite estimate is like that is only tested.
+- Asking can't change the sketch, since the call only reads it.
+
 Saving and loading:
 - `to_bytes` writes the format that's at the top of src/format.stet.
 - A saved sketch loads under its key, exactly as it was. Bytes only load if they're just what the loaded sketch would save as.
 - Sketches of the same values, with the same key and precision, save as the same bytes, however the values were ordered, repeated or shared among shards. That leaves out a sketch that `make_dense` made dense early, and any that it's merged into.
 - A saved sketch with any one byte changed is refused. An undamaged one is refused with `:different_key` under a key that has another id.
 
-No value or saved bytes can make a call panic, short of running out of memory. `register` does require an index that's in range, and `Sketch`, `lowered` and `combine` a precision that is. Adding, merging, lowering, combining, fitting, estimating, saving and loading always finish.
+No value or saved bytes can make a call panic, short of running out of memory. `register` does require an index that's in range, and `Sketch`, `lowered` and `combine` a precision that is. Adding, merging, lowering, combining, fitting, estimating (with or without a range), saving and loading always finish.
 
-The proofs take a value's hash and a key's id as given, and rely on the claims of Stet's own library, such as its CRC-32's. They follow the estimate as far as the number of registers that have each rank, and no further. The laws that take several calls are in proved.stet and src/proofs/.
+The proofs take a value's hash and a key's id as given, and rely on the claims of Stet's own library, such as its CRC-32's. They follow the estimate as far as the number of registers that have each rank, and not through the formula that's applied to them. The laws that take several calls are in proved.stet and src/proofs/.
 
 ## What's only tested
 - That the hash is SipHash-2-4 under your key, and that values crafted for one key don't skew the count under another.
 - That a key's id is the one that version 1 saved, and that other keys have other ids. An id has 64 bits, so two keys can share one by chance.
 - The formula that turns those numbers of registers into an estimate. It's compared with a separate implementation. Its accuracy is tested on up to ten million real values under one key, on up to 2,000 under each of 200 keys, and on the expected registers for up to 2^64.
+- That the rounded estimate is always in the range. It's tried at every precision with every number of registers set, all to the lowest rank or all to the highest, and on generated mixtures of ranks.
+- That the true count is in the range about 19 times in 20 or more. It's tried at five precisions, from 10,000 keys and up to 4,000 values at precision 4, to 50 keys and up to a million values at 18.
 - How much memory a sketch holds, and that lowering, combining or fitting a small sparse one never takes a dense one's. The times above are only measured.
 - That a saved sketch which is cut short or added to is refused. Damage to more than one byte can get past a CRC-32, about once in four billion times.
 - Which failure damaged bytes give, the two precisions in a `HigherPrecision`, and every failure's message.
