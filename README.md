@@ -95,6 +95,10 @@ Both are whole, but are F64s, since they can be as large as the estimate. They'r
 The work on a sparse sketch goes by the length of its list. At precision 18, lowering a sketch of ten values takes about 0.3 µs, and fitting it up to 3 µs, where a dense one takes up to 40 µs.
 
 ## What's proved
+The proofs are about the registers and the saved bytes, and how the range follows from the estimate. **None of them says that the estimate or the range is near the true count, or that the key stops crafted values.** Those are only tested.
+
+Below, a sketch is "made dense early" if `make_dense` was called on it, or on a sketch that it came from, and at most a quarter of its registers are set.
+
 Adding and merging:
 - For any hash, the register index is below the register count, and the rank is from 1 to 65 minus the precision. No sketch has a higher rank, even one that was loaded.
 - The index is the hash's top bits, and the rank is the position of the first 1 among the rest. Adding a value raises that register to that rank, if it's higher, and leaves the others alone. Adding it again changes no register.
@@ -108,7 +112,7 @@ Sparse and dense:
 - Merging dense registers a word at a time gives the same result as merging them one at a time.
 
 Lowering, combining and fitting:
-- A lowered sketch has the same key, and is the one that the same values would have made at that precision from the start, so it saves as the same bytes. If the original was made dense early, it's the one that was made dense early too.
+- A lowered sketch is the one that you'd have had by choosing that precision from the start, with the same key and values, and it saves as the same bytes. If the original was made dense early, it matches one that you called `make_dense` on.
 - Lowering is refused exactly when the precision is higher. The same precision changes nothing, and lowering in two steps gives what one step does.
 - A combined sketch has the list's one key and its lowest precision, and each register is the highest that any of the sketches has when it's lowered to that. It saves as the same bytes in any order or grouping, and with any sketch repeated. If none of them was made dense early, it's just the sketch of all their values.
 - Combining is refused exactly when the list is empty, a key differs or a precision is below the least, in that order, and the position is the first at fault.
@@ -117,23 +121,24 @@ Lowering, combining and fitting:
 
 The low and high estimates:
 - They follow from the estimate, the sketch's own precision and the number of registers that are set, by the formulas above. Both are 0 for an empty sketch, and infinite if the estimate is.
-- The rounded estimate is from the low one to the high one, provided that the estimate is from 0 to 10^30 and doesn't round to less than the number of registers that are set. That every finite estimate is like that is only tested.
+- The rounded estimate is never below the low one or above the high one. Only part of this is proved: the proof assumes that the estimate is from 0 to 10^30, and rounds to at least the number of registers that are set. The whole rule is tested.
 - Asking can't change the sketch, since the call only reads it.
 
 Saving and loading:
 - `to_bytes` writes the format that's at the top of src/format.stet.
-- A saved sketch loads under its key, exactly as it was. Bytes only load if they're just what the loaded sketch would save as.
-- Sketches of the same values, with the same key and precision, save as the same bytes, however the values were ordered, repeated or shared among shards. That leaves out a sketch that `make_dense` made dense early, and any that it's merged into.
-- A saved sketch with any one byte changed is refused. An undamaged one is refused with `:different_key` under a key that has another id.
+- A saved sketch loads under its key, exactly as it was. Bytes only load if they're just what some sketch would save as, but a forged sketch can meet that too.
+- Sketches of the same values, with the same key and precision, save as the same bytes, however the values were ordered, repeated or shared among shards. That leaves out a sketch that was made dense early.
+- A saved sketch with any one byte changed is refused.
+- A saved sketch holds a 64-bit id for its key. Loading it under a key that has another id fails with `:different_key`.
 
-No value or saved bytes can make a call panic, short of running out of memory. `register` does require an index that's in range, and `Sketch`, `lowered` and `combine` a precision that is. Adding, merging, lowering, combining, fitting, estimating (with or without a range), saving and loading always finish.
+No value or saved bytes can make a call panic, short of running out of memory. But a precision outside 4 to 18 does panic, and so does an index that's out of range for `register`. Adding, merging, lowering, combining, fitting, estimating (with or without a range), saving and loading always finish.
 
-The proofs take a value's hash and a key's id as given, and rely on the claims of Stet's own library, such as its CRC-32's. They follow the estimate as far as the number of registers that have each rank, and not through the formula that's applied to them. The laws that take several calls are in proved.stet and src/proofs/.
+The proofs don't cover how a value's hash or a key's id is worked out, and they rely on the claims of Stet's own library, such as its CRC-32's. For the estimate, they show that the registers of each rank are counted correctly, and don't cover the formula that's applied to those counts. The laws that take several calls are in proved.stet and src/proofs/.
 
 ## What's only tested
 - That the hash is SipHash-2-4 under your key, and that values crafted for one key don't skew the count under another.
 - That a key's id is the one that version 1 saved, and that other keys have other ids. An id has 64 bits, so two keys can share one by chance.
-- The formula that turns those numbers of registers into an estimate. It's compared with a separate implementation. Its accuracy is tested on up to ten million real values under one key, on up to 2,000 under each of 200 keys, and on the expected registers for up to 2^64.
+- The formula that turns the counts of each rank into an estimate. It's compared with a separate implementation. Its accuracy is tested on up to ten million real values under one key, on up to 2,000 under each of 200 keys, and on the expected registers for up to 2^64.
 - That the rounded estimate is always in the range. It's tried at every precision with every number of registers set, all to the lowest rank or all to the highest, and on generated mixtures of ranks.
 - That the true count is in the range about 19 times in 20 or more. It's tried at five precisions, from 10,000 keys and up to 4,000 values at precision 4, to 50 keys and up to a million values at 18.
 - How much memory a sketch holds, and that lowering, combining or fitting a small sparse one never takes a dense one's. The times above are only measured.
