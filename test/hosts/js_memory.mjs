@@ -19,7 +19,7 @@ function memoryInUse() {
 // Returns the summary of the sketch that the steps make, and the bytes that each such sketch holds.
 // It goes by what's freed with them, which leaves out the code that was compiled to make them.
 function measure(precision, steps) {
-  const count = Math.min(500, 2 ** (20 - precision));
+  const count = Math.min(200, 2 ** (19 - precision));
   const shelf = new Shelf(count, precision, steps);
   const summary = shelf.summary();
   const before = memoryInUse();
@@ -61,3 +61,44 @@ test("a sketch of 1,000 values takes under half of a dense one's memory", () => 
   const { held } = measure(14, [add(0, 1000)]);
   assert(held < denseHeld(14) / 2, `it holds ${held} bytes`);
 });
+
+// The same numbers are drawn on every run, so that a failure repeats.
+let seed = 1;
+function below(limit) {
+  seed = (seed * 48_271) % 2_147_483_647;
+  return seed % limit;
+}
+
+// Values come from among those that a sparse sketch has room for. Half of the steps bring just a
+// few, since spare room is at its worst just after a list has had to grow.
+function drawStep(precision) {
+  const room = Math.floor(0.28 * 2 ** precision);
+  const first = below(room);
+  const end = first + 1 + below(below(2) ? room - first : Math.ceil(room / 100));
+  return [
+    add(first, end),
+    add(first, end),
+    merge(first, end),
+    combine(first, end),
+    { tag: "fit", value: 30 + below(6 * room) },
+    "reload",
+    "duplicate",
+  ][below(7)];
+}
+
+// This is README.md's limit. It's at most a tenth more than a dense sketch, plus 1 KB.
+for (let precision = 4; precision <= 18; precision++) {
+  test(`at precision ${precision}, a sketch holds only what it needs, however it was made`, () => {
+    const dense = Array.from({ length: precision + 1 }, (_, to) => to >= 4 && denseHeld(to));
+    for (let round = 0; round < 6; round++) {
+      const steps = [add(0, below(Math.floor(0.25 * 2 ** precision)))];
+      while (steps.length < 5) {
+        steps.push(drawStep(precision));
+        const sketch = measure(precision, steps);
+        const needed = sketch.isDense ? dense[sketch.precision] : 4 * sketch.setCount;
+        const limit = needed + 0.1 * dense[sketch.precision] + 1024;
+        assert(sketch.held <= limit, `${sketch.held} bytes > ${limit}: ${JSON.stringify(steps)}`);
+      }
+    }
+  });
+}
