@@ -122,7 +122,7 @@ fn put_updates(list: Sparse, edit out: List<u8>) {
     for at, update in updates {
       invariant holds_updates(out, old out.size, joined(list.pages[..number]) + updates[..at])
 
-      out.extend(update.bits.le_bytes()[..update_size])
+      out.extend(u32(update).le_bytes()[..update_size])
     }
   }
 }
@@ -201,7 +201,7 @@ fn read_updates(rest: [u8], count: Size) -> List<Update> {
   require update_size * count < rest.size
   claim result.size == count, holds_updates(rest, 0, result)
 
-  List.filled_by(count, n => Update { bits: rest.load_le32(update_size * n) & 0xff_ffff })
+  List.filled_by(count, n => Update(rest.load_le32(update_size * n) & 0xff_ffff))
 }
 
 spec fn is_described(registers: Registers, precision_byte: u8, layout: u8) -> Bool {

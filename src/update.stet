@@ -9,8 +9,9 @@ pub type Precision = Int where 4 <= it <= 18
 pub type Index = Int where 0 <= it < 1 << 18
 pub type Rank = u8 where it < 64
 
-// The index is above the rank's six bits, so updates sort by index, and then by rank.
-pub data Update { bits: u32 } where bits < 1 << 24
+// The index is above the rank's six bits, so updates sort by index, and then by rank. It's a
+// number because JavaScript packs a list of those, but makes each record an object of its own.
+pub type Update = distinct u32 where it < 1 << 24
 
 pub fn register_count(precision: Precision) -> Size {
   claim 16 <= result <= 1 << 18, result % 16 == 0
@@ -23,12 +24,12 @@ pub fn max_rank(precision: Precision) -> Rank { u8(65 - precision) }
 pub fn Update.new(index: Index, rank: Rank) -> Update {
   claim result.index() == index, result.rank() == rank
 
-  Update { bits: u32(index * 64 + rank) }
+  Update(u32(index * 64 + rank))
 }
 
-pub fn Update.index(self) -> Index { Int(@bits) / 64 }
+pub fn Update.index(self) -> Index { Int(self) / 64 }
 
-pub fn Update.rank(self) -> Rank { u8(@bits % 64) }
+pub fn Update.rank(self) -> Rank { u8(u32(self) % 64) }
 
 // Whether some hash gives this update at this precision.
 pub fn Update.fits(self, precision: Precision) -> Bool {
