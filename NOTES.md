@@ -12,7 +12,7 @@
 6. The estimate is close to the true count, and values that were chosen without my key, and without watching my sketches, can't inflate it.
 7. Sketches of the same values save as the same bytes, in whatever order they were added or merged, unless `make_dense` was called.
 8. Sketches that I saved earlier still load, and merge with new ones. So version 1's bytes, the hash, the key's id and the default precision of 14 don't change.
-9. A sparse sketch takes no more memory than a dense one would, apart from the small overhead that README.md gives. A sketch that was lowered, combined or fitted holds no more than README.md allows for its new precision.
+9. In every kind of build, a sparse sketch holds no more memory than a dense one would, however it was made, apart from the overhead that README.md gives. A sketch that was lowered, combined or fitted holds no more than README.md allows for its new precision.
 10. A lowered sketch is the one that I'd have had by choosing that precision from the start, and saves as the same bytes. No rank passes 65 minus the new precision.
 11. Combining gives the same bytes in any order or grouping, and with any sketch repeated.
 12. A fitted sketch never saves in more bytes than I allowed, and no higher precision would have fitted.

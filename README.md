@@ -43,6 +43,8 @@ demo/main.stet is a longer example, and bench/main.stet times each call. Build o
 
 A sketch starts as a sparse list. For each register that's set, that takes 4 bytes of memory, and saves as 3, after 18 for the header and checksum. It turns dense when more than a quarter are set, and then stops growing. Either kind may hold a little more memory than that, up to 4% of the dense size plus 128 bytes.
 
+Built for JavaScript, node adds overheads of its own, and a dense sketch takes about 17,200 bytes at precision 14. There a sparse one may take its 4 bytes a register, plus a tenth of what a dense one of the same precision takes, plus 1 KB. So it's never over a dense one by more than that tenth and 1 KB.
+
 | Precision | Standard error | Dense, in memory | Dense, saved |
 |-|-|-|-|
 | 10 | 3.3% | 1 KB | 786 bytes |
@@ -141,6 +143,6 @@ The proofs don't cover how a value's hash or a key's id is worked out, and they 
 - The formula that turns the counts of each rank into an estimate. It's compared with a separate implementation. Its accuracy is tested on up to ten million real values under one key, on up to 2,000 under each of 200 keys, and on the expected registers for up to 2^64.
 - That the rounded estimate is always in the range. It's tried at every precision with every number of registers set, all to the lowest rank or all to the highest, and on generated mixtures of ranks.
 - That the true count is in the range about 19 times in 20 or more. It's tried at five precisions, from 10,000 keys and up to 4,000 values at precision 4, to 50 keys and up to a million values at 18.
-- How much memory a sketch holds, and that lowering, combining or fitting a small sparse one never takes a dense one's. The times above are only measured.
+- How much memory a sketch holds, in native code and in node, and that lowering, combining or fitting a small sparse one never takes a dense one's. The times above are only measured.
 - That a saved sketch which is cut short or added to is refused. Damage to more than one byte can get past a CRC-32, about once in four billion times.
 - Which failure damaged bytes give, the two precisions in a `HigherPrecision`, and every failure's message.

@@ -520,7 +520,8 @@ fn with_memory<E: Copy>(make: fn() -> Sketch fails E) -> (Sketch, Int) {
 fn memory_left() -> Int { runtime.read(:memory_left) else panic("there's a limit") }
 
 // What a sketch may hold beyond its registers or updates, as README.md gives it. A page of 4,096
-// registers has a header of 24 bytes, and the allocator rounds its updates up by less than 128.
+// registers has a header of 32 bytes, and its blanks and the allocator's rounding add less
+// than 128.
 fn overhead(sketch: Sketch) -> Int { sketch.register_count() / 25 + 128 }
 
 test "a sparse sketch stays within a dense one's memory when a shard has the same visitors" {

@@ -115,12 +115,16 @@ fn put_updates(list: Sparse, edit out: List<u8>) {
   claim holds_updates(out, old out.size, list.updates())
 
   proof sparse.lists_its_registers(list)
-  for number, updates in list.pages {
+  for number, page in list.pages {
     invariant out.size == old out.size + 3 * joined(list.pages[..number]).size,
       out[..old out.size] == old out
 
-    for at, update in updates {
-      invariant holds_updates(out, old out.size, joined(list.pages[..number]) + updates[..at])
+    for at, update in page.updates() {
+      invariant holds_updates(
+        out,
+        old out.size,
+        joined(list.pages[..number]) + page.updates()[..at],
+      )
 
       out.extend(u32(update).le_bytes()[..update_size])
     }

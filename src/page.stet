@@ -8,6 +8,15 @@ import ./update { Index, Rank, Update }
 // list could take twice the memory of the dense registers.
 const growth = 8
 
+const blank = Update(0, 0)
+
+// The room to grow is kept as blank slots, and not as the list's spare capacity. A copy of the list
+// would lose that, and in JavaScript the next insert would double it, even after `reserve_exact`.
+pub type Page { slots: List<Update>, pub readonly size: Size }
+  claim @size <= @slots.size < @size + growth, @slots.size % growth == 0
+  claim every at in @size..@slots.size { @slots[at] == blank }
+  claim is_ordered(@slots[..@size])
+
 // The rank that some updates leave in a register: the highest that names it, or else 0.
 pub spec fn rank_in(updates: [Update], index: Int) -> Int {
   claim 0 <= result < 64
@@ -27,48 +36,77 @@ pub spec fn is_ordered(updates: [Update]) -> Bool {
   }
 }
 
-pub fn rank(updates: [Update], index: Index) -> Rank {
+pub fn Page.new(updates: [Update] = []) -> Page {
   proved require is_ordered(updates)
-  claim result == rank_in(updates, index)
+  claim result.updates() == updates
 
-  at = position(updates, index)
-  if at < updates.size and updates[at].index() == index { updates[at].rank() } else { 0 }
+  Page { slots: padded(updates, updates.size.round_up(growth)), size: updates.size }
+}
+
+// Returns the updates and then blanks. A new list gets just the room it asks for, in every build.
+fn padded(updates: [Update], slot_count: Size) -> List<Update> {
+  require updates.size <= slot_count
+  claim result.size == slot_count, result[..updates.size] == updates
+  claim every at in updates.size..slot_count { result[at] == blank }
+
+  var slots = List<Update>()
+  slots.reserve_exact(slot_count)
+  slots.extend(updates)
+  slots.grow_to(slot_count, blank)
+  slots
+}
+
+pub fn Page.updates(self) -> [Update] {
+  claim result.size == @size, is_ordered(result)
+
+  @slots[..@size]
+}
+
+pub fn Page.rank(self, index: Index) -> Rank {
+  claim result == rank_in(@updates(), index)
+
+  at = position(@updates(), index)
+  if at < @size and @slots[at].index() == index { @slots[at].rank() } else { 0 }
 }
 
 // Raises one register to the update's rank, unless it's that high already.
-pub fn raise(edit updates: List<Update>, update: Update) {
-  proved require is_ordered(updates)
-  claim is_ordered(updates), old updates.size <= updates.size <= old updates.size + 1
-  claim every each in updates { each == update or (old updates).has(each) }
+pub fn Page.raise(edit self, update: Update) {
+  claim old @size <= @size <= old @size + 1
+  claim every each in @updates() { each == update or (old self).updates().has(each) }
   claim every index: Int {
-    rank_in(updates, index) == update.applied_to(index, rank_in(old updates, index))
+    rank_in(@updates(), index) == update.applied_to(index, rank_in((old self).updates(), index))
   }
 
-  at = position(updates, update.index())
-  if at == updates.size or updates[at].index() != update.index() {
-    updates.reserve_exact(growth - updates.size % growth)
-    updates.insert(at, update)
-  } else if updates[at].rank() < update.rank() {
-    updates[at] = update
+  at = position(@updates(), update.index())
+  if at == @size or @slots[at].index() != update.index() {
+    if @size == @slots.size { @slots = padded(@slots, @size + growth) }
+    @slots.copy_items(at, at + 1, @size - at)
+    @slots[at] = update
+    @size += 1
+  } else if @slots[at].rank() < update.rank() {
+    @slots[at] = update
   }
 }
 
 // Raises each register to the other page's.
-pub fn merge(edit updates: List<Update>, others: [Update]) {
-  proved require is_ordered(updates), is_ordered(others)
-  claim is_ordered(updates)
-  claim every update in updates { (old updates).has(update) or others.has(update) }
+pub fn Page.merge(edit self, other: Page) {
+  claim @size <= old @size + other.size
+  claim every update in @updates() {
+    (old self).updates().has(update) or other.updates().has(update)
+  }
+
   claim every index: Int {
-    rank_in(updates, index) == max(rank_in(old updates, index), rank_in(others, index))
+    rank_in(@updates(), index)
+      == max(rank_in((old self).updates(), index), rank_in(other.updates(), index))
   }
 
   // A search takes about as long as passing over 16 updates, so a few are quicker one at a time.
-  if 16 * others.size > updates.size {
-    updates = merged(updates, others)
+  if 16 * other.size > @size {
+    self = Page(merged(@updates(), other.updates()))
     return
   }
 
-  for other in others { raise(edit updates, other) }
+  for update in other.updates() { @raise(update) }
 }
 
 fn merged(left: [Update], right: [Update]) -> List<Update> {
@@ -99,7 +137,6 @@ fn merged(left: [Update], right: [Update]) -> List<Update> {
 
   out.extend(left[i..])
   out.extend(right[j..])
-  out.shrink_to_fit()  // A register that both pages have took only one of its two places.
   out
 }
 
@@ -116,4 +153,10 @@ fn position(updates: [Update], index: Index) -> Size {
   claim every at, update in updates { (at < result) == (update.index() < index) }
 
   updates.partition_point(update => update.index() < index)
+}
+
+// There's only one way to store some updates.
+pub proof fn same_updates_same_page(a: Page, b: Page) {
+  require a.updates() == b.updates()
+  claim identical(a, b)
 }

@@ -10,31 +10,30 @@ must not panic
 import ./dense
 import ./estimator { Histogram, is_histogram }
 import ./lowering { index_after, lowered_rank, lowered_rank_in, rank_after }
-import ./page { is_ordered, rank_in }
+import ./page { Page, is_ordered, rank_in, same_updates_same_page }
 import ./update { Index, Precision, Rank, Update, register_count }
 
 const registers_per_page = 4096
 
 pub type Sparse {
   pub readonly precision: Precision,
-  pub readonly pages: List<List<Update>>,
+  pub readonly pages: List<Page>,
   pub readonly size: Size,
 }
   claim @pages.size == page_count(@precision)
-  claim every number, updates in @pages { is_page(updates, number, @precision) }
-  claim @size == @pages.sum(updates => updates.size)
+  claim every number, page in @pages { is_page(page, number, @precision) }
+  claim @size == @pages.sum(page => page.size)
 
-spec fn is_page(updates: [Update], number: Int, precision: Precision) -> Bool {
-  is_ordered(updates)
-    and every update in updates { update.fits(precision) and page_of(update.index()) == number }
+spec fn is_page(page: Page, number: Int, precision: Precision) -> Bool {
+  every update in page.updates() { update.fits(precision) and page_of(update.index()) == number }
 }
 
 // The whole list, as if it weren't cut into pages.
 pub spec fn Sparse.updates(self) -> [Update] { joined(@pages) }
 
-pub spec fn joined(pages: [List<Update>]) -> [Update] {
+pub spec fn joined(pages: [Page]) -> [Update] {
   last = pages.last() else return []
-  joined(pages[..pages.size - 1]) + last
+  joined(pages[..pages.size - 1]) + last.updates()
 }
 
 // The dense registers that the list stands for.
@@ -55,7 +54,8 @@ pub fn Sparse.new(precision: Precision) -> Sparse {
   claim result.precision == precision, result.size == 0
   claim every index in 0..register_count(precision) { result.rank(index) == 0 }
 
-  Sparse { precision, pages: List.filled(page_count(precision), List<Update>()), size: 0 }
+  // In JavaScript, a copy of an empty page would take three times the memory of a new one.
+  Sparse { precision, pages: List.filled_by(page_count(precision), _ => Page()), size: 0 }
 }
 
 // Whether the updates fit the precision, and their indexes rise.
@@ -68,32 +68,38 @@ pub fn Sparse.from_updates(precision: Precision, updates: [Update]) -> Sparse? {
   claim if result is some(list) { list.updates() == updates }
   claim (result is not none) == are_sparse(updates, precision)
 
-  var pages = List.filled(page_count(precision), List<Update>()), previous = -1
-  proof empty_pages_join_to_nothing(pages)
+  var previous = -1
   for at, update in updates {
-    invariant every each in pages {
-      every earlier in each { earlier.index() <= previous }
-    }
-
-    invariant joined(pages) == updates[..at], are_sparse(updates[..at], precision)
+    invariant are_sparse(updates[..at], precision)
     invariant previous == if at == 0 { -1 } else { updates[at - 1].index() }
 
     if not update.fits(precision) or update.index() <= previous { return none }
-    proof pushing_on_last_used_page(pages, page_of(update.index()), update)
-    pages[page_of(update.index())].push(update)
     previous = update.index()
   }
 
-  for edit filled in pages { filled.shrink_to_fit() }
+  var pages = List<Page>(), start: Size = 0
+  pages.reserve_exact(page_count(precision))
+  for number in 0..page_count(precision) {
+    // The pages so far hold the updates before `start`, and the rest belong on later ones.
+    invariant pages.size == number, start <= updates.size
+    invariant joined(pages) == updates[..start], pages.sum(page => page.size) == start
+    invariant every earlier, page in pages { is_page(page, earlier, precision) }
+    invariant every at, update in updates { (at < start) == (page_of(update.index()) < number) }
+
+    end = updates.partition_point(update => page_of(update.index()) <= number)
+    pages.push(Page(updates[start..end]))
+    start = end
+  }
+
   Sparse { precision, pages, size: updates.size }
 }
 
 pub fn Sparse.rank(self, index: Index) -> Rank {
   require index < register_count(@precision)
-  claim result == rank_in(@pages[page_of(index)], index)
+  claim result == rank_in(@pages[page_of(index)].updates(), index)
   claim result <= 65 - @precision
 
-  page.rank(@pages[page_of(index)], index)
+  @pages[page_of(index)].rank(index)
 }
 
 // Raises one register to the update's rank, unless it's that high already.
@@ -104,10 +110,11 @@ pub fn Sparse.raise(edit self, update: Update) {
     @rank(index) == update.applied_to(index, (old self).rank(index))
   }
 
-  edit updates = @pages[page_of(update.index())]
-  size_before = updates.size
-  page.raise(edit updates, update)
-  @size += updates.size - size_before
+  proof size_counts_set_registers(self)
+  edit page = @pages[page_of(update.index())]
+  size_before = page.size
+  page.raise(update)
+  @size += page.size - size_before
 }
 
 // Raises each register to the other's.
@@ -118,18 +125,22 @@ pub fn Sparse.merge(edit self, other: Sparse) {
     @rank(index) == max((old self).rank(index), other.rank(index))
   }
 
-  for number, others in other.pages {
+  proof size_counts_set_registers(self)
+  proof size_counts_set_registers(other)
+  for number, other_page in other.pages {
+    invariant @size <= old @size + other.pages[..number].sum(page => page.size)
     invariant every later in number..@pages.size { @pages[later] == (old @pages)[later] }
     invariant every index in 0..register_count(@precision) {
       if page_of(index) < number {
-        rank_in(@pages[page_of(index)], index) == max((old self).rank(index), other.rank(index))
+        rank_in(@pages[page_of(index)].updates(), index)
+          == max((old self).rank(index), other.rank(index))
       }
     }
 
-    edit updates = @pages[number]
-    size_before = updates.size
-    page.merge(edit updates, others)
-    @size += updates.size - size_before
+    edit page = @pages[number]
+    size_before = page.size
+    page.merge(other_page)
+    @size += page.size - size_before
   }
 }
 
@@ -138,7 +149,7 @@ pub fn Sparse.merge_into(self, edit ranks: [u8]) {
   require ranks.size == register_count(@precision)
   claim every index in 0..ranks.size { ranks[index] == max((old ranks)[index], @rank(index)) }
 
-  for number, updates in @pages {
+  for number, page in @pages {
     invariant every index in 0..ranks.size {
       ranks[index]
         == if page_of(index) < number {
@@ -148,7 +159,7 @@ pub fn Sparse.merge_into(self, edit ranks: [u8]) {
         }
     }
 
-    dense.raise_all(edit ranks, updates)
+    dense.raise_all(edit ranks, page.updates())
   }
 }
 
@@ -169,12 +180,12 @@ pub fn Sparse.lowered(self, precision: Precision) -> Sparse {
   kept.reserve_exact(@size)
   proof lists_its_registers(self)
   spec var done: [Update] = []
-  for number, updates in @pages {
+  for number, page in @pages {
     invariant done == joined(@pages[..number])
     invariant are_lowered(kept, previous, done, steps, precision)
 
     proof pages_join_up(@pages[..number + 1], @precision)
-    for update in updates {
+    for update in page.updates() {
       // `kept` is what the updates that have been read become.
       invariant are_lowered(kept, previous, done, steps, precision)
 
@@ -195,19 +206,19 @@ pub fn Sparse.histogram(self) -> Histogram {
   claim is_histogram(result, @ranks())
 
   var counts = [0; 64]
-  for number, updates in @pages {
+  for number, page in @pages {
     invariant every rank in 0..64 {
       counts[rank] == joined(@pages[..number]).count(each => each.rank() == rank)
     }
 
-    for at, update in updates {
+    for at, update in page.updates() {
       invariant every count in counts {
         count <= @pages[..number].sum(earlier => earlier.size) + at
       }
 
       invariant every rank in 0..64 {
         counts[rank]
-          == (joined(@pages[..number]) + updates[..at]).count(each => each.rank() == rank)
+          == (joined(@pages[..number]) + page.updates()[..at]).count(each => each.rank() == rank)
       }
 
       counts[update.rank()] += 1

@@ -13,16 +13,20 @@ pub proof fn lists_its_registers(list: Sparse) {
   pages_join_up(list.pages, list.precision)
 }
 
-proof fn pages_join_up(pages: [List<Update>], precision: Precision) {
-  require every number, updates in pages { is_page(updates, number, precision) }
-  claim joined(pages).size == pages.sum(updates => updates.size), is_ordered(joined(pages))
+proof fn pages_join_up(pages: [Page], precision: Precision) {
+  require every number, page in pages { is_page(page, number, precision) }
+  claim joined(pages).size == pages.sum(page => page.size), is_ordered(joined(pages))
   claim every update in joined(pages) {
     update.fits(precision) and page_of(update.index()) < pages.size
   }
 
   claim every index: Index {
     rank_in(joined(pages), index)
-      == if page_of(index) < pages.size { rank_in(pages[page_of(index)], index) } else { 0 }
+      == if page_of(index) < pages.size {
+        rank_in(pages[page_of(index)].updates(), index)
+      } else {
+        0
+      }
   }
 
   if pages.size > 0 { pages_join_up(pages[..pages.size - 1], precision) }
@@ -58,30 +62,19 @@ pub proof fn same_ranks_same_list(a: Sparse, b: Sparse) {
   require a.precision == b.precision, a.ranks() == b.ranks()
   claim identical(a, b)
 
-  prove every number in 0..a.pages.size { a.pages[number] == b.pages[number] } by {
-    prove every update in a.pages[number] { b.pages[number].has(update) } by {
+  prove every number in 0..a.pages.size { identical(a.pages[number], b.pages[number]) } by {
+    spec left = a.pages[number].updates()
+    spec right = b.pages[number].updates()
+    prove every update in left { right.has(update) } by {
       prove a.rank(update.index()) == b.rank(update.index())
     }
 
-    prove every update in b.pages[number] { a.pages[number].has(update) } by {
+    prove every update in right { left.has(update) } by {
       prove a.rank(update.index()) == b.rank(update.index())
     }
 
-    same_members_sorted(a.pages[number], b.pages[number], (x, y) => x.index() < y.index())
-  }
-}
-
-proof fn empty_pages_join_to_nothing(pages: [List<Update>]) {
-  require every updates in pages { updates.size == 0 }
-  claim joined(pages).size == 0
-}
-
-proof fn pushing_on_last_used_page(pages: [List<Update>], number: Int, update: Update) {
-  require 0 <= number < pages.size, every later in number + 1..pages.size { pages[later].size == 0 }
-  claim joined(pages.with_item_at(number, pages[number] + [update])) == joined(pages) + [update]
-
-  if number < pages.size - 1 {
-    pushing_on_last_used_page(pages[..pages.size - 1], number, update)
+    same_members_sorted(left, right, (x, y) => x.index() < y.index())
+    same_updates_same_page(a.pages[number], b.pages[number])
   }
 }
 
