@@ -508,12 +508,12 @@ test "a sparse sketch never saves larger than a dense one" {
   expect sketch.is_dense()
 }
 
-// Returns the sketch that `make` returns, and the bytes of heap that it holds, used or not.
-fn with_memory<E: Copy>(make: fn() -> Sketch fails E) -> (Sketch, Int) {
+// Returns what `make` returns, and the bytes of heap that it holds, used or not.
+fn with_memory<T: Owned + Copy, E: Copy>(make: fn() -> T fails E) -> (T, Int) {
   tasks.isolated(limits: tasks.Limits { memory: 64 << 20 }, () => {
     before = memory_left()
-    sketch = make()
-    (sketch, before - memory_left())
+    made = make()
+    (made, before - memory_left())
   })
 }
 
@@ -594,6 +594,14 @@ test "a fitted sketch holds only the memory that its new precision needs" {
   for room in [30, 1000, 2900, 13_000, 200_000] {
     expect holds_only_its_registers(() => sketch.fitted(room))
   }
+}
+
+test "saved bytes hold little more memory than their length" {
+  (last, precision, size) = each((5999, 14, 12_306), (4499, 14, 11_703), (99_999, 18, 196_626))
+  sketch = visitors(0, last, precision)
+  (bytes, held) = with_memory(() => sketch.to_bytes())
+  expect bytes.size == size
+  expect size <= held <= size + 128
 }
 
 // Whether the work ever holds a quarter of what dense registers take at precision 17.
