@@ -604,6 +604,18 @@ test "saved bytes hold little more memory than their length" {
   expect size <= held <= size + 128
 }
 
+// How many values a sketch has for each thousand registers. It turns dense at about 290.
+type Fullness = Int where 0 <= it <= 400
+
+test "any sketch's saved bytes hold at most 128 more than their length" (
+  precision: Precision,
+  fullness: Fullness,
+) {
+  sketch = sketch_of(0, (fullness << precision) / 1000, precision)
+  (bytes, held) = with_memory(() => sketch.to_bytes())
+  expect bytes.size <= held <= bytes.size + 128
+}
+
 // Whether the work ever holds a quarter of what dense registers take at precision 17.
 fn needs_much_memory<E: Copy>(work: fn() -> Sketch fails E) -> Bool {
   limits = tasks.Limits { memory: 32 << 10 }
