@@ -20,6 +20,7 @@
 14. The estimate, rounded to a whole number, is never below the low estimate or above the high one.
 15. Over many keys, the true count is from the low estimate to the high one about 19 times in 20 or more, for small counts and large.
 16. Asking for the low and high estimates never fails, changes no estimate or saved byte, and costs about what an estimate does.
+17. In a native build, saved bytes hold at most 128 bytes more memory than their length.
 
 ## Other rules that a user would notice
 - Values are compared as bytes. "Ann" and "ann" are two values, the empty value counts as one, and text is the same value as its UTF-8 bytes.

@@ -36,7 +36,7 @@ demo/main.stet is a longer example, and bench/main.stet times each call. Build o
 | `lowered(precision)` | Returns the sketch that the same values would have made at that precision. It fails with `HigherPrecision` for one above the sketch's own. |
 | `Sketch.combine(sketches, least_precision = 4)` | Returns a sketch of all their values, at the lowest precision in the list. It fails with `:no_sketches`, `:different_key(position)`, or else `:precision_too_low(position)`. The position, from 0, is the first at fault. |
 | `fitted(max_bytes)` | Returns the sketch lowered to the highest precision that saves in that many bytes. It fails with `TooFewBytes`, whose `needed` is the size at precision 4. |
-| `to_bytes()` | Saves the sketch, without its key. The format is at the top of src/format.stet. |
+| `to_bytes()` | Saves the sketch, without its key. In a native build, the bytes hold at most 128 more than their length. The format is at the top of src/format.stet. |
 | `Sketch.from_bytes(key, bytes)` | Loads one. It fails with `:not_a_sketch`, `:unknown_version(n)`, `:damaged` or `:different_key`. |
 | `make_dense()` | Skips the sparse stage, which makes the first adds faster, and takes the full memory at once. |
 | `precision()`, `is_dense()`, `register_count()`, `register(index)` | Look inside the sketch. |
@@ -143,6 +143,6 @@ The proofs don't cover how a value's hash or a key's id is worked out, and they 
 - The formula that turns the counts of each rank into an estimate. It's compared with a separate implementation. Its accuracy is tested on up to ten million real values under one key, on up to 2,000 under each of 200 keys, and on the expected registers for up to 2^64.
 - That the rounded estimate is always in the range. It's tried at every precision with every number of registers set, all to the lowest rank or all to the highest, and on generated mixtures of ranks.
 - That the true count is in the range about 19 times in 20 or more. It's tried at five precisions, from 10,000 keys and up to 4,000 values at precision 4, to 50 keys and up to a million values at 18.
-- How much memory a sketch holds, in native code and in node, and that lowering, combining or fitting a small sparse one never takes a dense one's. The times above are only measured.
+- How much memory a sketch holds, in native code and in node, how much its saved bytes hold, and that lowering, combining or fitting a small sparse one never takes a dense one's. The times above are only measured.
 - That a saved sketch which is cut short or added to is refused. Damage to more than one byte can get past a CRC-32, about once in four billion times.
 - Which failure damaged bytes give, the two precisions in a `HigherPrecision`, and every failure's message.

@@ -93,7 +93,10 @@ pub fn encode(registers: Registers, key_id: u64) -> List<u8> {
   claim is_saved_form(result, registers, key_id)
   claim result.size == saved_size(registers)
 
-  var out = copy magic.bytes
+  // The slack that `pack` takes for a moment fits in the checksum's room.
+  var out = List<u8>()
+  out.reserve_exact(saved_size(registers))
+  out.extend(magic)
   out.extend([
     version,
     u8(registers.precision),
