@@ -43,13 +43,21 @@ demo/main.stet is a longer example, and bench/main.stet times each call. Build o
 
 A sketch starts as a sparse list. For each register that's set, that takes 4 bytes of memory, and saves as 3, after 18 for the header and checksum. It turns dense when more than a quarter are set, and then stops growing. Either kind may hold a little more memory than that, up to 4% of the dense size plus 128 bytes.
 
-Built for JavaScript, node adds overheads of its own, and a dense sketch takes about 17,200 bytes at precision 14. There a sparse one may take its 4 bytes a register, plus a tenth of what a dense one of the same precision takes, plus 1 KB. So it's never over a dense one by more than that tenth and 1 KB.
-
 | Precision | Standard error | Dense, in memory | Dense, saved |
 |-|-|-|-|
 | 10 | 3.3% | 1 KB | 786 bytes |
 | 14 | 0.8% | 16 KB | 12,306 bytes |
 | 18 | 0.2% | 256 KB | 196,626 bytes |
+
+**These figures count only what the sketch itself holds.** One that grows through the sparse stage frees smaller lists on the way, and the allocator keeps some of that room, even once the sketch is dense. So to size a machine, allow 40 KB for each such sketch at precision 14, or about two and a half times the dense size. Calling `make_dense` first avoids that, and then 17 KB is enough. This is what was measured for each sketch, at precision 14 on Linux:
+
+| Use | Grown from sparse | Made dense first |
+|-|-|-|
+| One sketch in each handle of a native library | up to 37 KB | 16.6 KB |
+| 5,000 that grow together in a program, from the same values | a peak of 18 to 24 KB | 16.4 KB |
+| The same, each from values of its own | a peak of 23 to 36 KB | 16.4 KB |
+
+Built for JavaScript, node adds overheads of its own, and a dense sketch takes about 17,200 bytes at precision 14. There a sparse one may take its 4 bytes a register, plus a tenth of what a dense one of the same precision takes, plus 1 KB. So it's never over a dense one by more than that tenth and 1 KB.
 
 At precision 14, on one server core, adding a short value takes about 20 ns, or 90 ns while the sketch is sparse. Merging two dense sketches takes 0.7 µs, and an estimate, or its range, 10 µs.
 
@@ -143,6 +151,6 @@ The proofs don't cover how a value's hash or a key's id is worked out, and they 
 - The formula that turns the counts of each rank into an estimate. It's compared with a separate implementation. Its accuracy is tested on up to ten million real values under one key, on up to 2,000 under each of 200 keys, and on the expected registers for up to 2^64.
 - That the rounded estimate is always in the range. It's tried at every precision with every number of registers set, all to the lowest rank or all to the highest, and on generated mixtures of ranks.
 - That the true count is in the range about 19 times in 20 or more. It's tried at five precisions, from 10,000 keys and up to 4,000 values at precision 4, to 50 keys and up to a million values at 18.
-- How much memory a sketch holds, in native code and in node, how much its saved bytes hold, and that lowering, combining or fitting a small sparse one never takes a dense one's. The times above are only measured.
+- How much memory a sketch holds, in native code and in node, how much its saved bytes hold, and that lowering, combining or fitting a small sparse one never takes a dense one's. That a process needs no more than the 40 KB or 17 KB for each sketch, in the uses above. The times are only measured.
 - That a saved sketch which is cut short or added to is refused. Damage to more than one byte can get past a CRC-32, about once in four billion times.
 - Which failure damaged bytes give, the two precisions in a `HigherPrecision`, and every failure's message.

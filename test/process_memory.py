@@ -10,7 +10,7 @@ from pathlib import Path
 
 # README.md's figures at precision 14, in KB.
 MADE_DENSE = 17
-GROWN = 17
+GROWN = 40
 
 # This runs in a process of its own each time, so that no case reuses another's memory.
 HOST = """
