@@ -75,7 +75,7 @@ To tell a rise from noise, look at the range. With the `key` from above:
     range = today.estimate_range()
     Console.print("{range.low} to {range.high} visitors")  // such as 99724 to 101359
 
-**The two figures aren't a guarantee.** The true count falls outside them about one time in twenty, or less often.
+**The two figures aren't a guarantee.** The true count falls outside them about one time in twenty, or less often. That's over many keys, or over separate sets of values. Under one key, asking again about mostly the same values isn't a second opinion, since the error stays much the same. When a growing total was read on each of 100 days, under 1,000 keys, the range missed on 3.1% of days in all. But 936 keys never missed, and 12 missed every day.
 
 With m registers, the margin is 1.5 / √m for a sparse sketch, and 2.08 / √m, or twice the standard error, for a dense one. A sketch that was made dense early keeps the smaller margin until more than a quarter of its registers are set, so `make_dense` changes no figure. One that was lowered, combined or fitted goes by its own precision.
 - `low` is estimate / (1 + margin), rounded down, or the number of registers that are set if that's more.

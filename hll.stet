@@ -108,6 +108,8 @@ pub fn Sketch.estimate(self) -> F64 {
 
 // Returns a low and a high estimate, which are whole numbers, or infinite if the estimate is. They
 // aren't a guarantee: the true count falls outside them about one time in twenty, or less often.
+// That's over many keys or separate sets of values, so asking again about mostly the same values
+// isn't a second opinion.
 pub fn Sketch.estimate_range(self) -> EstimateRange {
   spec set_count = @set_count()
   spec margin = (if @is_crowded() { 2.08 } else { 1.5 }) / F64(@register_count()).sqrt()

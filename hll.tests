@@ -444,6 +444,19 @@ test "a combined or fitted sketch's range goes by its own precision" {
   expect low_and_high(sketch.fitted(30)) == (529.0, 1676.0)
 }
 
+test "under one key, the range can miss a growing total on every one of 100 days" {
+  var sketch = Sketch(Key("sixteen key 0022"))
+  for n in 0..100_000 { sketch.add("v{n}") }
+  expect low_and_high(sketch) == (100_243.0, 103_556.0)
+
+  for total in 100_100..=109_900 by 100 {
+    for n in total - 100..total { sketch.add("v{n}") }
+    expect F64(total) < sketch.estimate_range().low
+  }
+
+  expect low_and_high(sketch) == (110_412.0, 114_060.0)
+}
+
 fn from_hex(hex: Str) -> Sketch {
   Sketch.from_bytes(visitor_key(), codec.from_hex(hex) else panic("it's hex"))
 }
