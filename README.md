@@ -94,9 +94,12 @@ Both are whole, but are F64s, since they can be as large as the estimate. They'r
     total = hll.Sketch.combine([web, app], least_precision: 14)
     Console.print("about {total.estimate().round()} visitors")  // about 100,000
 
-    // This is for a column of 4,096 bytes. It has precision 12, and saves in 3,090.
+    // This is for a column of up to 4,096 bytes. It has precision 12, and saves in 3,090.
+    // Whatever stores a sketch has to give back exactly its bytes, and so keep its length.
     archived = total.fitted(4096)
     Console.print("precision {archived.precision()}, in {archived.to_bytes().size} bytes")
+
+A fixed-width column pads a sketch with zeros, and it's then refused as `:damaged`. Trimming them isn't safe either, since a saved sketch can end in a zero. So use a column of variable length, or store the length beside the bytes.
 
 **Lowering costs accuracy, and can't be undone.** Each step down halves the registers, and multiplies the standard error by about 1.4, so going from 14 to 10 takes it from 0.8% to 3.3%. That's just the error of a sketch that had the lower precision from the start. Nothing raises a precision again, and whatever a lowered sketch is combined with comes down to it too, even if it's empty. So keep the original for as long as you may want its accuracy.
 

@@ -686,6 +686,20 @@ test "bytes that are cut short, added to or changed in any bit are refused" {
   }
 }
 
+test "a store has to keep a sketch's length, since zeros can't be added or trimmed" {
+  key = visitor_key()
+  fitted = visitors(0, 99_999, 14).fitted(4096).to_bytes()
+  expect fitted.size == 3090
+  expect low_and_high(Sketch.from_bytes(key, fitted)) == (98_939.0, 105_587.0)
+  expect Sketch.from_bytes(key, fitted + List.filled(4096 - 3090, u8(0))) fails :damaged
+
+  sketch = visitors(0, 480, 14)
+  saved = sketch.to_bytes()
+  expect saved.size == 1449 and saved[1448] == 0
+  expect Sketch.from_bytes(key, saved) == sketch
+  expect Sketch.from_bytes(key, saved[..1448]) fails :damaged
+}
+
 // These bytes came from a separate implementation, in Python. If they change, the sketches that
 // people have saved won't load, or won't merge with new ones.
 test "version 1's bytes stay the same" {
