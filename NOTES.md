@@ -1,7 +1,7 @@
 # Notes
 
 ## Open questions
-- Should a sketch that was made dense early have the wider margin? The ticket for the low and high estimates gives every dense sketch 2.08 / √m. But then `make_dense`, or a merge with a shard that called it, would change the figures for the same values, which rule 3 forbids. So such a sketch keeps a sparse one's 1.5 / √m until more than a quarter of its registers are set. Its registers are the same, and so is its error. For v0 to v999 at precision 14, that's 987 and 1,011, where the ticket's words give 982 and 1,016. To have those, rule 3 needs an exception.
+None.
 
 ## Rules that must always hold
 1. Whatever a value hashes to, it lands in a register that exists, with a rank from 1 to 65 minus the precision.
@@ -18,14 +18,14 @@
 12. A fitted sketch never saves in more bytes than I allowed, and no higher precision would have fitted.
 13. Lowering, combining and fitting give a new sketch under the same key, and leave mine as they were. For a sparse sketch they cost about what its list does, and not what a dense one would.
 14. The estimate, rounded to a whole number, is never below the low estimate or above the high one.
-15. Over many keys, the true count is from the low estimate to the high one about 19 times in 20 or more, for small counts and large.
+15. Over many keys, or separate sets of values, the true count is from the low estimate to the high one about 19 times in 20 or more, for small counts and large.
 16. Asking for the low and high estimates never fails, changes no estimate or saved byte, and costs about what an estimate does.
 17. In a native build, saved bytes hold at most 128 bytes more memory than their length.
 
 ## Other rules that a user would notice
 - Values are compared as bytes. "Ann" and "ann" are two values, the empty value counts as one, and text is the same value as its UTF-8 bytes.
 - The estimate is 0 for an empty sketch. It's infinite if every register has the highest rank, which takes some 2^64 values, or forged bytes.
-- With m registers, the margin is 1.5 / √m while at most a quarter of them are set, as in every sparse sketch, and 2.08 / √m after that. It goes by the sketch's own precision, and not one that it was lowered from.
+- With m registers, the margin is 1.5 / √m while at most a quarter of them are set, as in every sparse sketch, and 2.08 / √m after that. So a sketch that was made dense early keeps the narrower one. It goes by the sketch's own precision, and not one that it was lowered from.
 - The low estimate is the unrounded estimate / (1 + margin), rounded down, or the number of registers that are set if that's more. The high one is the estimate / (1 − margin), rounded up. Both are 0 for an empty sketch, and infinite if the estimate is.
 - Loading refuses what saving could never write, such as updates out of order or bytes after the checksum, as `:damaged`.
 - Clients don't see counts. No keyed hash stops one who can watch a count from learning which values raise it, so README.md warns of that.
