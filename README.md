@@ -49,13 +49,15 @@ A sketch starts as a sparse list. For each register that's set, that takes 4 byt
 | 14 | 0.8% | 16 KB | 12,306 bytes |
 | 18 | 0.2% | 256 KB | 196,626 bytes |
 
-**These figures count only what the sketch itself holds.** One that grows through the sparse stage frees smaller lists on the way, and the allocator keeps some of that room, even once the sketch is dense. So to size a machine, allow 40 KB for each such sketch at precision 14, or about two and a half times the dense size. Calling `make_dense` first avoids that, and then 17 KB is enough. This is what was measured for each sketch, at precision 14 on Linux:
+**These figures count only what the sketch itself holds.** One that grows through the sparse stage frees smaller lists on the way, and the allocator keeps some of that room, even once the sketch is dense. So to size a machine, allow 40 KB for each such sketch at precision 14. Calling `make_dense` first avoids that, and then 17 KB is enough. This is what was measured for each sketch, at precision 14 on Linux:
 
 | Use | Grown from sparse | Made dense first |
 |-|-|-|
 | One sketch in each handle of a native library | up to 37 KB | 16.6 KB |
 | 5,000 that grow together in a program, from the same values | a peak of 18 to 24 KB | 16.4 KB |
 | The same, each from values of its own | a peak of 23 to 36 KB | 16.4 KB |
+
+The cost isn't in step with the dense size. In a handle, a sketch took up to 7.2 KB at precision 10, and 465 KB at 18, against 2.1 KB and 257 KB if it was made dense first.
 
 Built for JavaScript, node adds overheads of its own, and a dense sketch takes about 17,200 bytes at precision 14. There a sparse one may take its 4 bytes a register, plus a tenth of what a dense one of the same precision takes, plus 1 KB. So it's never over a dense one by more than that tenth and 1 KB.
 
