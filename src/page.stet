@@ -106,7 +106,19 @@ pub fn Page.merge(edit self, other: Page) {
     return
   }
 
-  for update in other.updates() { @raise(update) }
+  for at, update in other.updates() {
+    invariant @size <= old @size + at
+    invariant every each in @updates() {
+      (old self).updates().has(each) or other.updates().has(each)
+    }
+
+    invariant every index: Int {
+      rank_in(@updates(), index)
+        == max(rank_in((old self).updates(), index), rank_in(other.updates()[..at], index))
+    }
+
+    @raise(update)
+  }
 }
 
 fn merged(left: [Update], right: [Update]) -> List<Update> {

@@ -63,7 +63,9 @@ fn combining_ignores_grouping(
   flat = Sketch.combine(before + group + after)
   proof a_group_can_be_opened(grouped, before, kept, group, after)
   proof only_one_is_combined(grouped, before + group + after, flat, before + group + after)
-  proof_only(identical(grouped, flat) and grouped.to_bytes() == flat.to_bytes())
+  (grouped_bytes, flat_bytes) = (grouped.to_bytes(), flat.to_bytes())
+  proof format.saved_form_is_unique(grouped_bytes, flat_bytes, flat.registers, keying.id(flat.key))
+  proof_only(identical(grouped, flat) and grouped_bytes == flat_bytes)
 }
 
 spec fn can_combine(sketches: [Sketch]) -> Bool {

@@ -26,7 +26,14 @@ fn lowering_is_like_starting_lower(
   proof lowered_is_sketch_of(lowered, original, values)
   prove lowered.registers.ranks() == direct.registers.ranks()
   proof agreeing_sketches_are_identical(lowered, direct)
-  proof_only(identical(lowered, direct) and lowered.to_bytes() == direct.to_bytes())
+  (lowered_bytes, direct_bytes) = (lowered.to_bytes(), direct.to_bytes())
+  proof format.saved_form_is_unique(
+    lowered_bytes,
+    direct_bytes,
+    direct.registers,
+    keying.id(direct.key),
+  )
+  proof_only(identical(lowered, direct) and lowered_bytes == direct_bytes)
 }
 
 fn made_of(key: Key, precision: Precision, is_made_dense: Bool, values: [List<u8>]) -> Sketch {
