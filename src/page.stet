@@ -107,11 +107,6 @@ pub fn Page.merge(edit self, other: Page) {
   }
 
   for at, update in other.updates() {
-    invariant @size <= old @size + at
-    invariant every each in @updates() {
-      (old self).updates().has(each) or other.updates().has(each)
-    }
-
     invariant every index: Int {
       rank_in(@updates(), index)
         == max(rank_in((old self).updates(), index), rank_in(other.updates()[..at], index))
@@ -165,10 +160,4 @@ fn position(updates: [Update], index: Index) -> Size {
   claim every at, update in updates { (at < result) == (update.index() < index) }
 
   updates.partition_point(update => update.index() < index)
-}
-
-// There's only one way to store some updates.
-pub proof fn same_updates_same_page(a: Page, b: Page) {
-  require a.updates() == b.updates()
-  claim identical(a, b)
 }

@@ -10,7 +10,7 @@ must not panic
 import ./dense
 import ./estimator { Histogram, is_histogram }
 import ./lowering { index_after, lowered_rank, lowered_rank_in, rank_after }
-import ./page { Page, is_ordered, rank_in, same_updates_same_page }
+import ./page { Page, is_ordered, rank_in }
 import ./update { Index, Precision, Rank, Update, register_count }
 
 const registers_per_page = 4096
@@ -83,7 +83,6 @@ pub fn Sparse.from_updates(precision: Precision, updates: [Update]) -> Sparse? {
     // The pages so far hold the updates before `start`, and the rest belong on later ones.
     invariant pages.size == number, start <= updates.size
     invariant joined(pages) == updates[..start], pages.sum(page => page.size) == start
-    invariant every earlier, page in pages { is_page(page, earlier, precision) }
     invariant every at, update in updates { (at < start) == (page_of(update.index()) < number) }
 
     end = updates.partition_point(update => page_of(update.index()) <= number)
@@ -182,7 +181,6 @@ pub fn Sparse.lowered(self, precision: Precision) -> Sparse {
   spec var done: [Update] = []
   for number, page in @pages {
     invariant done == joined(@pages[..number])
-    invariant are_lowered(kept, previous, done, steps, precision)
 
     proof pages_join_up(@pages[..number + 1], @precision)
     for update in page.updates() {

@@ -24,9 +24,4 @@ proof fn bodies_are_equal(a: [u8], b: [u8], registers: Registers) {
   claim a == b
 
   if registers.layout is :sparse(list) { sparse.lists_its_registers(list) }
-  prove every group in 0..a.size / 3 {
-    a[3 * group] == b[3 * group]
-      and a[3 * group + 1] == b[3 * group + 1]
-      and a[3 * group + 2] == b[3 * group + 2]
-  }
 }

@@ -74,7 +74,6 @@ pub proof fn same_ranks_same_list(a: Sparse, b: Sparse) {
     }
 
     same_members_sorted(left, right, (x, y) => x.index() < y.index())
-    same_updates_same_page(a.pages[number], b.pages[number])
   }
 }
 
