@@ -9,7 +9,7 @@ fi
 
 built=$(mktemp -d)
 trap 'rm -rf "$built"' EXIT
-stet build test/hosts/shelf.stet --lib js -o "$built"
+stet build hosts/shelf.stet --lib js -o "$built"
 
 # With one thread, nothing is still being compiled or freed while the memory is read.
-node --expose-gc --single-threaded test/hosts/js_memory.mjs "$built/index.js"
+node --expose-gc --single-threaded hosts/js_memory.mjs "$built/index.js"

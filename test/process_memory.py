@@ -56,8 +56,8 @@ if sys.platform != "linux":
 
 with tempfile.TemporaryDirectory() as folder:
     built = Path(folder)
-    subprocess.check_call(["stet", "build", "test/hosts/together.stet", "-o", built / "together"])
-    subprocess.check_call(["stet", "build", "test/hosts/counter.stet", "--lib", "python", "-o", built / "lib"])
+    subprocess.check_call(["stet", "build", "hosts/together.stet", "-o", built / "together"])
+    subprocess.check_call(["stet", "build", "hosts/counter.stet", "--lib", "python", "-o", built / "lib"])
     zipfile.ZipFile(next(built.glob("lib/*.whl"))).extractall(built)
 
     is_within = True

@@ -1,4 +1,4 @@
-// A library that keeps many sketches, so that a host can see how much memory each one takes.
+// A library that keeps many sketches, for test/js_memory.sh to measure.
 import hll { Key, Precision, Sketch }
 
 // A pair of numbers stands for the texts from "v{first}" up to "v{end}".
