@@ -27,7 +27,8 @@ function measure(precision, steps) {
   return { ...summary, held: (before - memoryInUse()) / count };
 }
 
-const denseHeld = (precision) => measure(precision, ["make_dense"]).held;
+const denseSizes = [];
+const denseHeld = (precision) => (denseSizes[precision] ??= measure(precision, ["make_dense"]).held);
 
 function assertWithinDense(sketch) {
   const limit = 1.1 * denseHeld(sketch.precision) + 1024;
@@ -89,14 +90,13 @@ function drawStep(precision) {
 // This is README.md's limit. It's at most a tenth more than a dense sketch, plus 1 KB.
 for (let precision = 4; precision <= 18; precision++) {
   test(`at precision ${precision}, a sketch holds only what it needs, however it was made`, () => {
-    const dense = Array.from({ length: precision + 1 }, (_, to) => to >= 4 && denseHeld(to));
     for (let round = 0; round < 6; round++) {
       const steps = [add(0, below(Math.floor(0.25 * 2 ** precision)))];
       while (steps.length < 5) {
         steps.push(drawStep(precision));
         const sketch = measure(precision, steps);
-        const needed = sketch.isDense ? dense[sketch.precision] : 4 * sketch.setCount;
-        const limit = needed + 0.1 * dense[sketch.precision] + 1024;
+        const dense = denseHeld(sketch.precision);
+        const limit = (sketch.isDense ? dense : 4 * sketch.setCount) + 0.1 * dense + 1024;
         assert(sketch.held <= limit, `${sketch.held} bytes > ${limit}: ${JSON.stringify(steps)}`);
       }
     }
