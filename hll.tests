@@ -4,10 +4,10 @@ import sim
 import siphash
 import tasks
 
-import ./helpers { ranks_of, secret, sketch_of, test_key }
-
-// Small sketches, so that generated values often turn them dense.
-type LowPrecision = Int where 4 <= it <= 7
+import ./test/helpers {
+  LowPrecision, Source, from_hex, low_and_high, ranks_of, secret, set_count_of, shape, sketch_of,
+  test_key, visitor_key, visitors,
+}
 
 // The textbook sketch: a plain array, and a hash that's read one bit at a time.
 fn model_add(edit ranks: [u8], precision: Int, seed: u64, value: [u8]) {
@@ -138,41 +138,24 @@ test "sketches that don't match are refused, and nothing changes" {
   expect sketch == sketch_of(0, 10, 8)
 }
 
-// Returns a sketch of the texts "v{first}" to "v{last}".
-fn visitors(first: Int, last: Int, precision: Precision) -> Sketch {
-  var sketch = Sketch(visitor_key(), precision)
-  for n in first..=last { sketch.add("v{n}") }
-  sketch
-}
-
-fn visitor_key() -> Key {
-  Key("sixteen byte key") catch _ { panic("it has 16 bytes") }
-}
-
-// Returns a sketch's precision, whether it's dense, and how many bytes it saves in.
-fn shape(sketch: Sketch) -> (Int, Bool, Int) {
-  (sketch.precision(), sketch.is_dense(), sketch.to_bytes().size)
-}
-
 test "a lowered sketch saves as one that had that precision from the start" {
-  original = visitors(0, 99_999, 16)
+  original = visitors(0, 100_000, 16)
   lowered = original.lowered(12)
   expect shape(lowered) == (12, true, 3090)
   expect lowered.estimate().round() == 102_155.0
-  expect lowered.to_bytes() == visitors(0, 99_999, 12).to_bytes()
+  expect lowered.to_bytes() == visitors(0, 100_000, 12).to_bytes()
   expect original.lowered(14).lowered(12).to_bytes() == lowered.to_bytes()
   expect original.estimate().round() == 100_535.0
   expect original.lowered(16).to_bytes() == original.to_bytes()
 }
 
 test "a precision can't be raised, even an empty sketch's" {
-  sketch = visitors(0, each(-1, 99_999), 16)
+  sketch = visitors(0, each(0, 100_000), 16)
   expect sketch.lowered(17) fails HigherPrecision { requested: 17, current: 16 }
 }
 
 test "lowering, worked by hand" {
-  saved = codec.from_hex("484c4c0106000d103af30ba11bd23b0000470100810100c90200020300fe650255")
-  sketch = Sketch.from_bytes(visitor_key(), saved else panic("it's hex"))
+  sketch = from_hex("484c4c0106000d103af30ba11bd23b0000470100810100c90200020300fe650255")
   expect [0, 5, 6, 11, 12].map(index => sketch.register(index)) == [59, 7, 1, 9, 2]
 
   // Exactly a quarter of the registers are set, so it's still sparse.
@@ -184,13 +167,13 @@ test "lowering, worked by hand" {
 }
 
 test "a lowered sketch is dense if the original is, or over a quarter of its registers are set" {
-  sketch = visitors(0, 999, 14)
+  sketch = visitors(0, 1000, 14)
   expect shape(sketch) == (14, false, 2925)
   expect shape(sketch.lowered(12)) == (12, false, 2718)
   expect shape(sketch.lowered(11)) == (11, true, 1554)
-  expect [12, 11].map(to => ranks_of(sketch.lowered(to)).count(rank => rank > 0)) == [900, 805]
+  expect [12, 11].map(to => set_count_of(sketch.lowered(to))) == [900, 805]
 
-  var tiny = visitors(0, 2, 14)
+  var tiny = visitors(0, 3, 14)
   expect shape(tiny.lowered(10)) == (10, false, 27)
   tiny.make_dense()
   expect shape(tiny.lowered(10)) == (10, true, 786)
@@ -209,12 +192,12 @@ test "a sketch can be lowered to every precision, and goes on counting" {
 }
 
 fn three_shards() -> List<Sketch> {
-  [visitors(0, 59_999, 16), visitors(40_000, 99_999, 14), visitors(90_000, 90_499, 18)]
+  [visitors(0, 60_000, 16), visitors(40_000, 100_000, 14), visitors(90_000, 90_500, 18)]
 }
 
 test "shards of different precisions combine in any order or grouping, but don't merge" {
   var shards = three_shards()
-  whole = visitors(0, 99_999, 14).to_bytes()
+  whole = visitors(0, 100_000, 14).to_bytes()
   expect whole.size == 12_306
   for (a, b, c) in [(0, 1, 2), (0, 2, 1), (1, 0, 2), (1, 2, 0), (2, 0, 1), (2, 1, 0)] {
     combined = Sketch.combine([shards[a], shards[b], shards[c]])
@@ -247,17 +230,8 @@ test "the first different key is reported, ahead of any low precision" {
 test "no sketches are refused, and one combines to itself" {
   expect Sketch.combine([]) fails :no_sketches
 
-  sketch = visitors(0, 999, each(4, 14))
+  sketch = visitors(0, 1000, each(4, 14))
   expect Sketch.combine([sketch]).to_bytes() == sketch.to_bytes()
-}
-
-data Source { precision: LowPrecision, values: List<u8>, is_made_dense: Bool }
-
-fn Source.sketch(self) -> Sketch {
-  var sketch = Sketch(test_key(), @precision)
-  for value in @values { sketch.add([value]) }
-  if @is_made_dense { sketch.make_dense() }
-  sketch
 }
 
 test "combining gives one sketch of all the values, however they're ordered, grouped or repeated" (
@@ -289,7 +263,7 @@ test "sparse shards combine to a dense sketch only if over a quarter of its regi
 }
 
 test "a dense sketch is fitted to the highest precision that there's room for" {
-  sketch = visitors(0, 99_999, 16)
+  sketch = visitors(0, 100_000, 16)
   expect sketch.fitted(196_626) == sketch
   expect sketch.fitted(Int.max_value()) == sketch
   expect [12_306, 12_305, 4096, 30].map(room => sketch.fitted(room).precision()) == [14, 13, 12, 4]
@@ -299,7 +273,7 @@ test "a dense sketch is fitted to the highest precision that there's room for" {
 }
 
 test "a sparse sketch is fitted by the size of its list" {
-  sketch = visitors(0, 999, 14)
+  sketch = visitors(0, 1000, 14)
   expect sketch.fitted(2925) == sketch
   expect shape(sketch.fitted(2924)) == (13, false, 2853)
   expect shape(sketch.fitted(1000)) == (10, true, 786)
@@ -385,29 +359,22 @@ test "at every precision, a sketch's estimate follows its registers up to the hi
   }
 }
 
-fn low_and_high(sketch: Sketch) -> (F64, F64) {
-  EstimateRange { low, high } = sketch.estimate_range()
-  (low, high)
-}
-
-fn set_count_of(sketch: Sketch) -> Int { ranks_of(sketch).count(rank => rank > 0) }
-
 test "the low estimate is never less than the number of registers that are set" {
   expect low_and_high(Sketch(visitor_key(), 14)) == (0.0, 0.0)
-  expect low_and_high(visitors(0, 0, 14)) == (1.0, 2.0)
-  expect low_and_high(visitors(0, 2, 14)) == (3.0, 4.0)
+  expect low_and_high(visitors(0, 1, 14)) == (1.0, 2.0)
+  expect low_and_high(visitors(0, 3, 14)) == (3.0, 4.0)
 
-  hundred = visitors(0, 99, 14)
+  hundred = visitors(0, 100, 14)
   expect set_count_of(hundred) == 100
   expect low_and_high(hundred) == (100.0, 102.0)
 
-  thousand = visitors(0, 999, 18)
+  thousand = visitors(0, 1000, 18)
   expect set_count_of(thousand) == 999
   expect low_and_high(thousand) == (999.0, 1004.0)
 }
 
 test "a sparse sketch has the narrower margin, even if it's made dense early" {
-  var sketch = visitors(0, 999, 14)
+  var sketch = visitors(0, 1000, 14)
   expect not sketch.is_dense() and sketch.estimate().to_fixed(2) == "998.79"
   expect low_and_high(sketch) == (987.0, 1011.0)
 
@@ -416,7 +383,7 @@ test "a sparse sketch has the narrower margin, even if it's made dense early" {
 }
 
 test "the margin widens once over a quarter of the registers are set" {
-  var sketch = visitors(0, 289, 10)
+  var sketch = visitors(0, 290, 10)
   expect set_count_of(sketch) == 256 and not sketch.is_dense()
   expect low_and_high(sketch) == (280.0, 309.0)
 
@@ -426,7 +393,7 @@ test "the margin widens once over a quarter of the registers are set" {
 }
 
 test "a dense sketch's range survives saving, and widens when it's lowered" {
-  sketch = visitors(0, 99_999, 16)
+  sketch = visitors(0, 100_000, 16)
   expect sketch.is_dense()
   expect low_and_high(sketch) == (99_724.0, 101_359.0)
   expect low_and_high(Sketch.from_bytes(visitor_key(), sketch.to_bytes())) == (99_724.0, 101_359.0)
@@ -434,10 +401,10 @@ test "a dense sketch's range survives saving, and widens when it's lowered" {
 }
 
 test "a combined or fitted sketch's range goes by its own precision" {
-  combined = Sketch.combine([visitors(0, 59_999, 16), visitors(40_000, 99_999, 14)])
+  combined = Sketch.combine([visitors(0, 60_000, 16), visitors(40_000, 100_000, 14)])
   expect low_and_high(combined) == (99_610.0, 102_901.0)
 
-  sketch = visitors(0, 999, 14)
+  sketch = visitors(0, 1000, 14)
   expect shape(sketch.fitted(2000)) == (11, true, 1554)
   expect low_and_high(sketch.fitted(2000)) == (975.0, 1070.0)
   expect sketch.fitted(30).precision() == 4
@@ -455,10 +422,6 @@ test "under one key, the range can miss a growing total on every one of 100 days
   }
 
   expect low_and_high(sketch) == (110_412.0, 114_060.0)
-}
-
-fn from_hex(hex: Str) -> Sketch {
-  Sketch.from_bytes(visitor_key(), codec.from_hex(hex) else panic("it's hex"))
 }
 
 test "the low and high estimates can be infinite, or too large for an Int" {
@@ -514,7 +477,7 @@ test "a saved sketch loads as it was, and goes on counting" {
 test "a sparse sketch never saves larger than a dense one" {
   var sketch = Sketch(test_key(), 8)
   for n in 0..100 {
-    expect sketch.to_bytes().size == 18 + min(3 * ranks_of(sketch).count(rank => rank > 0), 192)
+    expect sketch.to_bytes().size == 18 + min(3 * set_count_of(sketch), 192)
     sketch.add("{n}")
   }
 
@@ -537,6 +500,14 @@ fn memory_left() -> Int { runtime.read(:memory_left) else panic("there's a limit
 // than 128.
 fn overhead(sketch: Sketch) -> Int { sketch.register_count() / 25 + 128 }
 
+// Whether the sketch that `make` returns holds no more than README.md allows for its precision.
+fn holds_only_its_registers<E: Copy>(make: fn() -> Sketch fails E) -> Bool {
+  (sketch, held) = with_memory(make)
+  dense_size = sketch.register_count()
+  needed = if sketch.is_dense() { dense_size } else { 4 * set_count_of(sketch) }
+  needed <= held <= min(needed, dense_size) + overhead(sketch)
+}
+
 test "a sparse sketch stays within a dense one's memory when a shard has the same visitors" {
   (sketch, held) = with_memory(() => {
     var monday = sketch_of(0, 4500, 14)
@@ -553,14 +524,13 @@ test "a sparse sketch stays within a dense one's memory when a shard has the sam
 type Block = Int where 0 <= it <= 10
 type Change = add(Block, Block) | merge(Block, Block) | reload | make_dense
 
-// Claims can't see a list's spare capacity, so only this test limits it.
 test "a sketch holds only the memory that its registers need, however it was made" (
   precision: Precision,
   changes: [Change; 4],
 ) {
   count = 1 << precision
   for end in 0..=changes.size {
-    (sketch, held) = with_memory(() => {
+    expect holds_only_its_registers(() => {
       var made = Sketch(test_key(), precision)
       for change in changes[..end] {
         match change {
@@ -575,18 +545,7 @@ test "a sketch holds only the memory that its registers need, however it was mad
 
       made
     })
-
-    needed = if sketch.is_dense() { count } else { 4 * ranks_of(sketch).count(rank => rank > 0) }
-    expect needed <= held <= min(needed, count) + overhead(sketch)
   }
-}
-
-// Whether the sketch that `make` returns holds no more than README.md allows for its precision.
-fn holds_only_its_registers<E: Copy>(make: fn() -> Sketch fails E) -> Bool {
-  (sketch, held) = with_memory(make)
-  set_count = ranks_of(sketch).count(rank => rank > 0)
-  needed = if sketch.is_dense() { sketch.register_count() } else { 4 * set_count }
-  needed <= held <= needed + overhead(sketch)
 }
 
 test "a lowered sketch holds only the memory that its new precision needs" {
@@ -610,8 +569,8 @@ test "a fitted sketch holds only the memory that its new precision needs" {
 }
 
 test "saved bytes hold little more memory than their length" {
-  (last, precision, size) = each((5999, 14, 12_306), (4499, 14, 11_703), (99_999, 18, 196_626))
-  sketch = visitors(0, last, precision)
+  (count, precision, size) = each((6000, 14, 12_306), (4500, 14, 11_703), (100_000, 18, 196_626))
+  sketch = visitors(0, count, precision)
   (bytes, held) = with_memory(() => sketch.to_bytes())
   expect bytes.size == size
   expect size <= held <= size + 128
@@ -688,12 +647,12 @@ test "bytes that are cut short, added to or changed in any bit are refused" {
 
 test "a store has to keep a sketch's length, since zeros can't be added or trimmed" {
   key = visitor_key()
-  fitted = visitors(0, 99_999, 14).fitted(4096).to_bytes()
+  fitted = visitors(0, 100_000, 14).fitted(4096).to_bytes()
   expect fitted.size == 3090
   expect low_and_high(Sketch.from_bytes(key, fitted)) == (98_939.0, 105_587.0)
   expect Sketch.from_bytes(key, fitted + List.filled(4096 - 3090, u8(0))) fails :damaged
 
-  sketch = visitors(0, 480, 14)
+  sketch = visitors(0, 481, 14)
   saved = sketch.to_bytes()
   expect saved.size == 1449 and saved[1448] == 0
   expect Sketch.from_bytes(key, saved) == sketch
@@ -716,11 +675,8 @@ test "version 1's sketches give the same estimates" {
 }
 
 test "a default sketch merges with one that version 1 saved by default" {
-  saved =
-    codec.from_hex("484c4c010e001bd1c631aa5417b4c4a10243a30a01eb0edd6174ea") else panic("it's hex")
-
   var sketch = Sketch(test_key())
-  sketch.merge(Sketch.from_bytes(test_key(), saved))
+  sketch.merge(from_hex("484c4c010e001bd1c631aa5417b4c4a10243a30a01eb0edd6174ea", test_key()))
   expect sketch == sketch_of(0, 3, 14)
 }
 
