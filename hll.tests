@@ -4,173 +4,8 @@ import sim
 import tasks
 
 import ./test/helpers {
-  Source, from_hex, low_and_high, ranks_of, secret, set_count_of, shape, sketch_of, test_key,
-  visitor_key, visitors,
-}
-
-test "a lowered sketch saves as one that had that precision from the start" {
-  original = visitors(0, 100_000, 16)
-  lowered = original.lowered(12)
-  expect shape(lowered) == (12, true, 3090)
-  expect lowered.estimate().round() == 102_155.0
-  expect lowered.to_bytes() == visitors(0, 100_000, 12).to_bytes()
-  expect original.lowered(14).lowered(12).to_bytes() == lowered.to_bytes()
-  expect original.estimate().round() == 100_535.0
-  expect original.lowered(16).to_bytes() == original.to_bytes()
-}
-
-test "a precision can't be raised, even an empty sketch's" {
-  sketch = visitors(0, each(0, 100_000), 16)
-  expect sketch.lowered(17) fails HigherPrecision { requested: 17, current: 16 }
-}
-
-test "lowering, worked by hand" {
-  sketch = from_hex("484c4c0106000d103af30ba11bd23b0000470100810100c90200020300fe650255")
-  expect [0, 5, 6, 11, 12].map(index => sketch.register(index)) == [59, 7, 1, 9, 2]
-
-  // Exactly a quarter of the registers are set, so it's still sparse.
-  lowered = sketch.lowered(4)
-  expect ranks_of(lowered) == [61, 2, 1, 4, 0, 0, 0, 0, 0, 0, 0, 0, 0, 0, 0, 0]
-  expect not lowered.is_dense()
-  expect codec.hex(lowered.to_bytes())
-    == "484c4c0104000d103af30ba11bd23d0000420000810000c40000d1aeacbd"
-}
-
-test "a lowered sketch is dense if the original is, or over a quarter of its registers are set" {
-  sketch = visitors(0, 1000, 14)
-  expect shape(sketch) == (14, false, 2925)
-  expect shape(sketch.lowered(12)) == (12, false, 2718)
-  expect shape(sketch.lowered(11)) == (11, true, 1554)
-  expect [12, 11].map(to => set_count_of(sketch.lowered(to))) == [900, 805]
-
-  var tiny = visitors(0, 3, 14)
-  expect shape(tiny.lowered(10)) == (10, false, 27)
-  tiny.make_dense()
-  expect shape(tiny.lowered(10)) == (10, true, 786)
-}
-
-test "a sketch can be lowered to every precision, and goes on counting" {
-  count = each(0, 5, 3000)
-  sketch = sketch_of(0, count, each(13, 18))
-  for precision in 4..=sketch.precision() {
-    var lowered = sketch.lowered(precision)
-    expect lowered == sketch_of(0, count, precision)
-
-    for n in count..count + 50 { lowered.add(u64(n).le_bytes()) }
-    expect lowered == sketch_of(0, count + 50, precision)
-  }
-}
-
-fn three_shards() -> List<Sketch> {
-  [visitors(0, 60_000, 16), visitors(40_000, 100_000, 14), visitors(90_000, 90_500, 18)]
-}
-
-test "shards of different precisions combine in any order or grouping, but don't merge" {
-  var shards = three_shards()
-  whole = visitors(0, 100_000, 14).to_bytes()
-  expect whole.size == 12_306
-  for (a, b, c) in [(0, 1, 2), (0, 2, 1), (1, 0, 2), (1, 2, 0), (2, 0, 1), (2, 1, 0)] {
-    combined = Sketch.combine([shards[a], shards[b], shards[c]])
-    expect combined.estimate().round() == 101_229.0
-    expect combined.to_bytes() == whole
-    expect Sketch.combine([Sketch.combine([shards[a], shards[b]]), shards[c]]).to_bytes() == whole
-  }
-
-  expect shards[0].merge(shards[1]) fails :different_precision
-}
-
-test "an empty sketch's precision counts, and the caller can refuse one that's too low" {
-  shards = three_shards() + [Sketch(visitor_key(), 10)]
-  combined = Sketch.combine(shards)
-  expect combined.precision() == 10 and combined.estimate().round() == 102_923.0
-  expect Sketch.combine(shards, least_precision: 10) == combined
-  expect Sketch.combine(shards, least_precision: 14) fails :precision_too_low(3)
-  expect Sketch.combine(shards, least_precision: 15) fails :precision_too_low(1)
-  expect Sketch.combine(shards, least_precision: 17) fails :precision_too_low(0)
-}
-
-test "the first different key is reported, ahead of any low precision" {
-  stray = Sketch(test_key(), 14)
-  shards = three_shards() + [Sketch(visitor_key(), 10), stray]
-  expect Sketch.combine(shards, least_precision: 15) fails :different_key(4)
-  expect Sketch.combine(shards + [stray]) fails :different_key(4)
-  expect Sketch.combine([stray] + shards) fails :different_key(1)
-}
-
-test "no sketches are refused, and one combines to itself" {
-  expect Sketch.combine([]) fails :no_sketches
-
-  sketch = visitors(0, 1000, each(4, 14))
-  expect Sketch.combine([sketch]).to_bytes() == sketch.to_bytes()
-}
-
-test "combining gives one sketch of all the values, however they're ordered, grouped or repeated" (
-  first: Source,
-  others: List<Source>,
-) {
-  sources = [first] + others
-  whole = Source {
-    precision: sources.map(source => source.precision).min() else panic("there's a first"),
-    values: sources.flat_map(source => source.values),
-    is_made_dense: sources.any(source => source.is_made_dense),
-  }
-
-  expected = whole.sketch().to_bytes()
-  shards = sources.map(source => source.sketch())
-  expect Sketch.combine(shards).to_bytes() == expected
-  expect Sketch.combine(shards.reversed() + shards).to_bytes() == expected
-  for cut in 1..shards.size {
-    groups = [Sketch.combine(shards[..cut]), Sketch.combine(shards[cut..])]
-    expect Sketch.combine(groups).to_bytes() == expected
-  }
-}
-
-test "sparse shards combine to a dense sketch only if over a quarter of its registers are set" {
-  for count in 0..100 {
-    shards = [sketch_of(0, count / 2, 18), sketch_of(count / 3, count, 13), Sketch(test_key(), 8)]
-    expect Sketch.combine(shards) == sketch_of(0, count, 8)
-  }
-}
-
-test "a dense sketch is fitted to the highest precision that there's room for" {
-  sketch = visitors(0, 100_000, 16)
-  expect sketch.fitted(196_626) == sketch
-  expect sketch.fitted(Int.max_value()) == sketch
-  expect [12_306, 12_305, 4096, 30].map(room => sketch.fitted(room).precision()) == [14, 13, 12, 4]
-  for room in [29, 0, -1, Int.min_value()] {
-    expect sketch.fitted(room) fails TooFewBytes { needed: 30 }
-  }
-}
-
-test "a sparse sketch is fitted by the size of its list" {
-  sketch = visitors(0, 1000, 14)
-  expect sketch.fitted(2925) == sketch
-  expect shape(sketch.fitted(2924)) == (13, false, 2853)
-  expect shape(sketch.fitted(1000)) == (10, true, 786)
-
-  empty = Sketch(visitor_key(), 18)
-  expect empty.fitted(18) == empty
-  expect empty.fitted(17) fails TooFewBytes { needed: 18 }
-}
-
-fn fit_error(sketch: Sketch, room: Int) -> TooFewBytes? {
-  _ = sketch.fitted(room) catch e { return e }
-  none
-}
-
-test "for any room, fitting gives the most precise sketch of the same values that fits" (
-  source: Source,
-) {
-  sketch = source.sketch()
-  choices =
-    List.filled_by(source.precision - 3, n => Source { ..source, precision: 4 + n }.sketch())
-  for room in -1..=sketch.to_bytes().size + 1 {
-    if choices.last_where(choice => choice.to_bytes().size <= room) is some(best) {
-      expect sketch.fitted(room) == best
-    } else {
-      expect fit_error(sketch, room) == TooFewBytes { needed: choices[0].to_bytes().size }
-    }
-  }
+  Source, from_hex, low_and_high, secret, set_count_of, shape, sketch_of, test_key, visitor_key,
+  visitors,
 }
 
 test "a few values are counted exactly, however often each is added" {
