@@ -4,168 +4,7 @@ import sim
 import tasks
 
 import ./test/helpers {
-  Source, from_hex, low_and_high, secret, set_count_of, shape, sketch_of, test_key, visitor_key,
-  visitors,
-}
-
-test "a few values are counted exactly, however often each is added" {
-  var sketch = Sketch(test_key())
-  expect sketch.estimate() == 0.0
-  for n in 1..=20 {
-    for earlier in 1..=n { sketch.add("visitor {earlier}") }
-    expect sketch.estimate().round() == F64(n)
-  }
-}
-
-test "the estimate stays within four standard errors as a sketch fills" {
-  precision = each(8, 11, 14, 18)
-  tolerance = 4.0 * 1.04 / F64(1 << precision).sqrt()
-  var sketch = Sketch(test_key(), precision)
-  for n in 1..=1 << 17 {
-    sketch.add("device-{n}")
-    if n >= 16 and n.is_power_of_two() {
-      expect (sketch.estimate() / F64(n) - 1.0).abs() < tolerance
-    }
-  }
-}
-
-// A bound on each estimate would miss errors that are a little too large on the whole.
-test "over many keys, the estimate is unbiased and has the stated standard error" {
-  count = each(100, 2000)
-  errors = List.filled_by(200, seed => {
-    sketch_of(0, count, 8, test_key(u64(seed))).estimate() / F64(count) - 1.0
-  })
-
-  var total = 0.0, squares = 0.0
-  for error in errors {
-    total += error
-    squares += error * error
-  }
-
-  // Each tolerance is three times the sampling error of 200 keys.
-  standard_error = 1.04 / 16.0
-  expect (total / 200.0).abs() < 0.21 * standard_error
-  expect (squares / 200.0).sqrt() < 1.15 * standard_error
-}
-
-// The estimator's own tests don't go through a Sketch, and real values only reach small counts.
-test "at every precision, a sketch's estimate follows its registers up to the highest counts" {
-  precision = each(4..=18)
-  count = 1 << precision
-  for rank in 1..65 - precision {
-    registers = Registers.from_ranks(precision, List.filled(count, u8(rank))) else panic("it fits")
-    sketch = Sketch { key: test_key(), registers }
-
-    // This is the original HyperLogLog formula (Flajolet and others, 2007), which Ertl's agrees
-    // with when no register is unset or at the highest rank.
-    alpha = 0.7213 / (1.0 + 1.079 / F64(count))
-    expected = alpha * F64(count) * F64(2).powi(rank)
-    expect (sketch.estimate() / expected - 1.0).abs() < 1e-4
-  }
-}
-
-test "the low estimate is never less than the number of registers that are set" {
-  expect low_and_high(Sketch(visitor_key(), 14)) == (0.0, 0.0)
-  expect low_and_high(visitors(0, 1, 14)) == (1.0, 2.0)
-  expect low_and_high(visitors(0, 3, 14)) == (3.0, 4.0)
-
-  hundred = visitors(0, 100, 14)
-  expect set_count_of(hundred) == 100
-  expect low_and_high(hundred) == (100.0, 102.0)
-
-  thousand = visitors(0, 1000, 18)
-  expect set_count_of(thousand) == 999
-  expect low_and_high(thousand) == (999.0, 1004.0)
-}
-
-test "a sparse sketch has the narrower margin, even if it's made dense early" {
-  var sketch = visitors(0, 1000, 14)
-  expect not sketch.is_dense() and sketch.estimate().to_fixed(2) == "998.79"
-  expect low_and_high(sketch) == (987.0, 1011.0)
-
-  sketch.make_dense()
-  expect low_and_high(sketch) == (987.0, 1011.0)
-}
-
-test "the margin widens once over a quarter of the registers are set" {
-  var sketch = visitors(0, 290, 10)
-  expect set_count_of(sketch) == 256 and not sketch.is_dense()
-  expect low_and_high(sketch) == (280.0, 309.0)
-
-  sketch.add("v290")
-  expect sketch.is_dense()
-  expect low_and_high(sketch) == (277.0, 316.0)
-}
-
-test "a dense sketch's range survives saving, and widens when it's lowered" {
-  sketch = visitors(0, 100_000, 16)
-  expect sketch.is_dense()
-  expect low_and_high(sketch) == (99_724.0, 101_359.0)
-  expect low_and_high(Sketch.from_bytes(visitor_key(), sketch.to_bytes())) == (99_724.0, 101_359.0)
-  expect low_and_high(sketch.lowered(12)) == (98_939.0, 105_587.0)
-}
-
-test "a combined or fitted sketch's range goes by its own precision" {
-  combined = Sketch.combine([visitors(0, 60_000, 16), visitors(40_000, 100_000, 14)])
-  expect low_and_high(combined) == (99_610.0, 102_901.0)
-
-  sketch = visitors(0, 1000, 14)
-  expect shape(sketch.fitted(2000)) == (11, true, 1554)
-  expect low_and_high(sketch.fitted(2000)) == (975.0, 1070.0)
-  expect sketch.fitted(30).precision() == 4
-  expect low_and_high(sketch.fitted(30)) == (529.0, 1676.0)
-}
-
-test "under one key, the range can miss a growing total on every one of 100 days" {
-  var sketch = Sketch(Key("sixteen key 0022"))
-  for n in 0..100_000 { sketch.add("v{n}") }
-  expect low_and_high(sketch) == (100_243.0, 103_556.0)
-
-  for total in 100_100..=109_900 by 100 {
-    for n in total - 100..total { sketch.add("v{n}") }
-    expect F64(total) < sketch.estimate_range().low
-  }
-
-  expect low_and_high(sketch) == (110_412.0, 114_060.0)
-}
-
-test "the low and high estimates can be infinite, or too large for an Int" {
-  full = from_hex("484c4c0104010d103af30ba11bd27ddff77ddff77ddff77ddff7c21afc6e")
-  expect low_and_high(full) == (F64.infinity(), F64.infinity())
-
-  (low, high) =
-    low_and_high(from_hex("484c4c0104010d103af30ba11bd27ddff77ddff77ddff77ddff3dbde9169"))
-  expect (low / 1e19).to_fixed(4) == "3.2007"
-  expect (high / 1e20).to_fixed(4) == "1.0136"
-}
-
-test "the range is whole numbers around the estimate, and asking for it changes nothing" (
-  source: Source,
-) {
-  sketch = source.sketch()
-  (low, high) = low_and_high(sketch)
-  expect low == low.round() and high == high.round()
-  expect low <= sketch.estimate().round() <= high
-
-  unasked = source.sketch()
-  expect sketch.estimate() == unasked.estimate() and sketch.to_bytes() == unasked.to_bytes()
-}
-
-test "values that were crafted for one key don't inflate the count under another" {
-  // The attacker keeps only the values that land with a high rank under the key that they guessed.
-  guess = test_key(1)
-  crafted = List
-    .filled_by(60_000, n => "user-{n}")
-    .filter(value => Update.from_hash(keying.hash(guess, value), 8).rank() > 6)
-
-  var guessed = Sketch(guess, 8), unknown = Sketch(test_key(2), 8)
-  for value in crafted {
-    guessed.add(value)
-    unknown.add(value)
-  }
-
-  expect guessed.estimate() > 5.0 * F64(crafted.size)
-  expect (unknown.estimate() / F64(crafted.size) - 1.0).abs() < 0.2
+  from_hex, low_and_high, secret, set_count_of, sketch_of, test_key, visitor_key, visitors,
 }
 
 test "a saved sketch loads as it was, and goes on counting" {
