@@ -2,7 +2,9 @@
 import siphash
 
 import ../hll { Sketch }
-import ./helpers { LowPrecision, ranks_of, secret, sketch_of, test_key }
+import ./helpers {
+  LowPrecision, low_and_high, ranks_of, secret, set_count_of, sketch_of, test_key, visitor_key,
+}
 
 type Shard = Int where 0 <= it < 3
 type Step = add(Shard, u8, u8) | merge(Shard, Shard) | reload(Shard) | make_dense(Shard)
@@ -75,6 +77,26 @@ test "sparse and dense sketches of the same values agree" {
   expect ranks_of(sparse) == ranks_of(dense)
   expect sparse.estimate() == dense.estimate()
   expect sparse.estimate_range() == dense.estimate_range()
+}
+
+test "values are compared as bytes" {
+  var sketch = Sketch(visitor_key())
+  for text in ["Ann", "ann", "ann ", "", "\u{e9}", "e\u{301}"] { sketch.add(text) }
+
+  // These are U+00E9 in UTF-8, which was added as text.
+  sketch.add([0xc3, 0xa9])
+  expect set_count_of(sketch) == 6 and sketch.to_bytes().size == 36
+  expect low_and_high(sketch) == (6.0, 7.0)
+}
+
+test "long values are told apart by their last byte, and by their length" {
+  million = "a".repeat(1_000_000)
+  var sketch = Sketch(visitor_key())
+  sketch.add(million)
+  sketch.add(concat([million[..999_999], "b"]))
+  sketch.add(concat([million, [0]]))
+  expect set_count_of(sketch) == 3
+  expect low_and_high(sketch) == (3.0, 4.0)
 }
 
 test "another key puts the same values in other registers" {

@@ -1,6 +1,8 @@
 // Combining sketches whose precisions may differ.
+import codec
+
 import ../hll { Sketch }
-import ./helpers { Source, sketch_of, test_key, visitor_key, visitors }
+import ./helpers { Source, from_hex, low_and_high, sketch_of, test_key, visitor_key, visitors }
 
 fn three_shards() -> List<Sketch> {
   [visitors(0, 60_000, 16), visitors(40_000, 100_000, 14), visitors(90_000, 90_500, 18)]
@@ -71,4 +73,11 @@ test "sparse shards combine to a dense sketch only if over a quarter of its regi
     shards = [sketch_of(0, count / 2, 18), sketch_of(count / 3, count, 13), Sketch(test_key(), 8)]
     expect Sketch.combine(shards) == sketch_of(0, count, 8)
   }
+}
+
+test "combining with a sketch that has the highest rank in every register gives that sketch" {
+  full = "484c4c0104010d103af30ba11bd27ddff77ddff77ddff77ddff7c21afc6e"
+  combined = Sketch.combine([from_hex(full), visitors(0, 1000, 14)])
+  expect codec.hex(combined.to_bytes()) == full
+  expect low_and_high(combined) == (F64.infinity(), F64.infinity())
 }

@@ -1,6 +1,6 @@
 // Fitting a sketch to a number of bytes.
 import ../hll { Sketch, TooFewBytes }
-import ./helpers { Source, shape, visitor_key, visitors }
+import ./helpers { Source, low_and_high, shape, visitor_key, visitors }
 
 fn fit_error(sketch: Sketch, room: Int) -> TooFewBytes? {
   _ = sketch.fitted(room) catch e { return e }
@@ -26,6 +26,31 @@ test "a sparse sketch is fitted by the size of its list" {
   empty = Sketch(visitor_key(), 18)
   expect empty.fitted(18) == empty
   expect empty.fitted(17) fails TooFewBytes { needed: 18 }
+}
+
+test "a fitted sketch can outgrow its bytes only while it's sparse" {
+  original = visitors(0, 1000, 14)
+  var sparse = original.fitted(2925)
+  sparse.add("v1000")
+  expect sparse.to_bytes().size == 2928 and original.to_bytes().size == 2925
+  expect shape(sparse.fitted(2925)) == (13, false, 2856)
+
+  var dense = original.fitted(1000)
+  for n in 1000..100_000 { dense.add("v{n}") }
+  expect shape(dense) == (10, true, 786)
+  expect low_and_high(dense) == (96_640.0, 110_078.0)
+}
+
+test "merging in an empty shard that was made dense costs precision when the sketch is fitted" {
+  var sketch = visitors(0, 3, 14)
+  expect shape(sketch.fitted(100)) == (14, false, 27)
+
+  var empty = Sketch(visitor_key())
+  empty.make_dense()
+  sketch.merge(Sketch.from_bytes(visitor_key(), empty.to_bytes()))
+  expect shape(sketch) == (14, true, 12_306)
+  expect low_and_high(sketch) == (3.0, 4.0)
+  expect shape(sketch.fitted(100)) == (6, true, 66)
 }
 
 test "for any room, fitting gives the most precise sketch of the same values that fits" (

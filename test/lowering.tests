@@ -1,8 +1,10 @@
 // Lowering a sketch's precision.
 import codec
 
-import ../hll { HigherPrecision }
-import ./helpers { from_hex, ranks_of, set_count_of, shape, sketch_of, visitors }
+import ../hll { HigherPrecision, Sketch }
+import ./helpers {
+  from_hex, low_and_high, ranks_of, set_count_of, shape, sketch_of, visitor_key, visitors,
+}
 
 test "a lowered sketch saves as one that had that precision from the start" {
   original = visitors(0, 100_000, 16)
@@ -43,6 +45,17 @@ test "a lowered sketch is dense if the original is, or over a quarter of its reg
   expect shape(tiny.lowered(10)) == (10, false, 27)
   tiny.make_dense()
   expect shape(tiny.lowered(10)) == (10, true, 786)
+}
+
+test "a sketch that was made dense early stays dense when it's loaded and lowered" {
+  sparse = visitors(0, 1000, 14)
+  var dense = copy sparse
+  dense.make_dense()
+  lowered = Sketch.from_bytes(visitor_key(), dense.to_bytes()).lowered(12)
+  expect shape(lowered) == (12, true, 3090)
+  expect shape(sparse.lowered(12)) == (12, false, 2718)
+  expect low_and_high(lowered) == (992.0, 1041.0)
+  expect low_and_high(sparse.lowered(12)) == (992.0, 1041.0)
 }
 
 test "a sketch can be lowered to every precision, and goes on counting" {

@@ -63,6 +63,18 @@ test "bytes that are cut short, added to or changed in any bit are refused" {
   }
 }
 
+test "the checksum is checked before the key, and the key before the precision" {
+  other_key = Key("sixteen key 0022")
+  at_precision_19 = "484c4c0113000d103af30ba11bd241a00182600381750e5b0a289e"
+  expect from_hex(at_precision_19) fails :damaged
+  expect from_hex(at_precision_19, other_key) fails :different_key
+
+  saved = visitors(0, 3, 14).to_bytes()
+  for key in [visitor_key(), other_key] {
+    expect Sketch.from_bytes(key, saved[..saved.size - 1]) fails :damaged
+  }
+}
+
 test "a store has to keep a sketch's length, since zeros can't be added or trimmed" {
   key = visitor_key()
   fitted = visitors(0, 100_000, 14).fitted(4096).to_bytes()
