@@ -3,9 +3,8 @@
 must not panic
 
 import ./estimator { Histogram, is_histogram }
-import ./lowering { joined_rank }
-import ./page { rank_in }
-import ./update { Update, paired_rank }
+import ./lowering { plain_paired_rank }
+import ./update { Update, paired_rank, rank_in }
 
 const high_bits: u64 = 0x8080_8080_8080_8080
 
@@ -84,7 +83,7 @@ pub simd fn halved(ranks: [u8]) -> List<u8> {
   proved require are_ranks(ranks)
   claim result.size == ranks.size / 2
   claim every index in 0..result.size {
-    result[index] == joined_rank(ranks[2 * index], ranks[2 * index + 1])
+    result[index] == plain_paired_rank(ranks[2 * index], ranks[2 * index + 1])
   }
 
   var halves = List.filled(ranks.size / 2, u8(0))

@@ -17,7 +17,7 @@ import crc
 
 import ./packing
 import ./registers { Registers }
-import ./sparse { Sparse, joined }
+import ./sparse { Sparse, updates_of }
 import ./update { Precision, Update, register_count }
 
 const magic = "HLL"
@@ -119,14 +119,14 @@ fn put_updates(list: Sparse, edit out: List<u8>) {
 
   proof sparse.lists_its_registers(list)
   for number, page in list.pages {
-    invariant out.size == old out.size + 3 * joined(list.pages[..number]).size,
+    invariant out.size == old out.size + 3 * updates_of(list.pages[..number]).size,
       out[..old out.size] == old out
 
     for at, update in page.updates() {
       invariant holds_updates(
         out,
         old out.size,
-        joined(list.pages[..number]) + page.updates()[..at],
+        updates_of(list.pages[..number]) + page.updates()[..at],
       )
 
       out.extend(u32(update).le_bytes()[..update_size])

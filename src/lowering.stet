@@ -1,9 +1,8 @@
 // What lowering a precision does to registers, one step at a time. Only claims and proofs use this.
 
-import ./page { rank_in }
-import ./update { Precision, Update, index_of, rank_of }
+import ./update { Precision, Update, index_of, rank_in, rank_of }
 
-// A register's rank once the precision has dropped by some steps. Each step joins two neighbors.
+// A register's rank once the precision has dropped by some steps. Each step pairs two neighbors.
 pub spec fn lowered_rank(ranks: [u8], steps: Int, index: Int) -> Int {
   claim result >= 0
 
@@ -11,13 +10,14 @@ pub spec fn lowered_rank(ranks: [u8], steps: Int, index: Int) -> Int {
     return if 0 <= index < ranks.size { Int(ranks[index]) } else { 0 }
   }
 
-  joined_rank(
+  plain_paired_rank(
     lowered_rank(ranks, steps - 1, 2 * index),
     lowered_rank(ranks, steps - 1, 2 * index + 1),
   )
 }
 
-pub spec fn joined_rank(even: Int, odd: Int) -> Int {
+// The definition that `update.paired_rank` is proved against, so it must not call that.
+pub spec fn plain_paired_rank(even: Int, odd: Int) -> Int {
   if even > 0 { even + 1 } else if odd > 0 { 1 } else { 0 }
 }
 
@@ -93,21 +93,21 @@ pub proof fn updates_lower_like_registers(updates: [Update], ranks: [u8], steps:
   if steps > 0 {
     updates_lower_like_registers(updates, ranks, steps - 1, 2 * index)
     updates_lower_like_registers(updates, ranks, steps - 1, 2 * index + 1)
-    a_step_joins_neighbors(updates, steps, index)
+    a_step_pairs_neighbors(updates, steps, index)
   } else {
     no_steps_change_nothing(updates, steps, index)
   }
 }
 
-proof fn a_step_joins_neighbors(updates: [Update], steps: Int, index: Int) {
+proof fn a_step_pairs_neighbors(updates: [Update], steps: Int, index: Int) {
   require steps > 0, every update in updates { update.rank() > 0 }
-  claim lowered_rank_in(updates, steps, index) == joined_rank(
+  claim lowered_rank_in(updates, steps, index) == plain_paired_rank(
     lowered_rank_in(updates, steps - 1, 2 * index),
     lowered_rank_in(updates, steps - 1, 2 * index + 1),
   )
 
   if updates.size > 0 {
-    a_step_joins_neighbors(updates[..updates.size - 1], steps, index)
+    a_step_pairs_neighbors(updates[..updates.size - 1], steps, index)
   }
 }
 
@@ -155,31 +155,31 @@ pub proof fn crowded_stays_crowded(lowered: [u8], ranks: [u8], from: Precision, 
   require 4 * ranks.count(rank => rank > 0) > ranks.size
   claim 4 * lowered.count(rank => rank > 0) > lowered.size
 
-  set_count_counts(ranks, ranks, 0)
-  set_count_counts(lowered, ranks, from - to)  // This ties the next lemma's count to the claim's.
+  set_below_counts(ranks, ranks, 0)
+  set_below_counts(lowered, ranks, from - to)  // This ties the next lemma's count to the claim's.
   a_quarter_stays_set(ranks, from, to)
 }
 
 // How many of the registers before `end` are set after some steps.
-spec fn set_count(ranks: [u8], steps: Int, end: Int) -> Int {
+spec fn set_below(ranks: [u8], steps: Int, end: Int) -> Int {
   if end <= 0 { return 0 }
-  set_count(ranks, steps, end - 1) + Int(lowered_rank(ranks, steps, end - 1) > 0)
+  set_below(ranks, steps, end - 1) + Int(lowered_rank(ranks, steps, end - 1) > 0)
 }
 
-proof fn set_count_counts(lowered: [u8], ranks: [u8], steps: Int) {
+proof fn set_below_counts(lowered: [u8], ranks: [u8], steps: Int) {
   spec count = lowered.count(rank => rank > 0)
 
   require every index, rank in lowered { rank >= lowered_rank(ranks, steps, index) }
 
-  claim count >= set_count(ranks, steps, lowered.size)
-  claim if is_lowered(lowered, ranks, steps) { count == set_count(ranks, steps, lowered.size) }
+  claim count >= set_below(ranks, steps, lowered.size)
+  claim if is_lowered(lowered, ranks, steps) { count == set_below(ranks, steps, lowered.size) }
 
-  if lowered.size > 0 { set_count_counts(lowered[..lowered.size - 1], ranks, steps) }
+  if lowered.size > 0 { set_below_counts(lowered[..lowered.size - 1], ranks, steps) }
 }
 
 proof fn a_quarter_stays_set(ranks: [u8], from: Precision, to: Precision) {
-  require to <= from, 4 * set_count(ranks, 0, 1 << from) > 1 << from
-  claim 4 * set_count(ranks, from - to, 1 << to) > 1 << to
+  require to <= from, 4 * set_below(ranks, 0, 1 << from) > 1 << from
+  claim 4 * set_below(ranks, from - to, 1 << to) > 1 << to
   decreases from - to
 
   if to < from {
@@ -190,7 +190,7 @@ proof fn a_quarter_stays_set(ranks: [u8], from: Precision, to: Precision) {
 
 proof fn half_stay_set(ranks: [u8], steps: Int, end: Int) {
   require steps > 0, end >= 0
-  claim 2 * set_count(ranks, steps, end) >= set_count(ranks, steps - 1, 2 * end)
+  claim 2 * set_below(ranks, steps, end) >= set_below(ranks, steps - 1, 2 * end)
 
   if end > 0 { half_stay_set(ranks, steps, end - 1) }
 }

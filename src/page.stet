@@ -2,7 +2,7 @@
 
 must not panic
 
-import ./update { Index, Rank, Update }
+import ./update { Index, Rank, Update, is_ordered, rank_in }
 
 // A page grows by this many updates at a time. If it doubled, as a List does by itself, the sparse
 // list could take twice the memory of the dense registers.
@@ -16,25 +16,6 @@ pub type Page { slots: List<Update>, pub readonly size: Size }
   claim @size <= @slots.size < @size + growth, @slots.size % growth == 0
   claim every at in @size..@slots.size { @slots[at] == blank }
   claim is_ordered(@slots[..@size])
-
-// The rank that some updates leave in a register: the highest that names it, or else 0.
-pub spec fn rank_in(updates: [Update], index: Int) -> Int {
-  claim 0 <= result < 64
-  claim every update in updates {
-    if update.index() == index { update.rank() <= result }
-  }
-
-  claim result == 0 or any update in updates { update.index() == index and update.rank() == result }
-
-  last = updates.last() else return 0
-  last.applied_to(index, rank_in(updates[..updates.size - 1], index))
-}
-
-pub spec fn is_ordered(updates: [Update]) -> Bool {
-  every j in 0..updates.size {
-    every i in 0..j { updates[i].index() < updates[j].index() }
-  }
-}
 
 pub fn Page.new(updates: [Update] = []) -> Page {
   proved require is_ordered(updates)

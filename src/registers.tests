@@ -14,7 +14,7 @@ test "they turn dense on the first update that the list has no room for" {
   expect [0, 1, 2, 4, 4 * limit - 4].map(index => registers.rank(index)) == [3, 7, 0, 2, 2]
 }
 
-test "a merge turns them dense only if the joined list has no room" {
+test "a merge turns them dense only if the merged list has no room" {
   precision = each(4, 13)
   limit = (1 << precision) / 4
   extra = each(0, 1)
@@ -48,7 +48,7 @@ test "lowered registers are those that the same hashes set at that precision" (
   from: Precision,
   is_dense: Bool,
 ) {
-  // Each hash gets a neighbor, so that registers are joined at every step down.
+  // Each hash gets a neighbor, so that registers are paired at every step down.
   all = hashes + hashes.map(hash => hash ^ (u64(1) << (46 + hash % 14)))
   registers = registers_of(all, from, is_dense)
   for to in 4..=from {

@@ -10,8 +10,8 @@ must not panic
 import ./dense
 import ./estimator { Histogram, is_histogram }
 import ./lowering { index_after, lowered_rank, lowered_rank_in, rank_after }
-import ./page { Page, is_ordered, rank_in }
-import ./update { Index, Precision, Rank, Update, register_count }
+import ./page { Page }
+import ./update { Index, Precision, Rank, Update, is_ordered, rank_in, register_count }
 
 const registers_per_page = 4096
 
@@ -29,11 +29,12 @@ spec fn is_page(page: Page, number: Int, precision: Precision) -> Bool {
 }
 
 // The whole list, as if it weren't cut into pages.
-pub spec fn Sparse.updates(self) -> [Update] { joined(@pages) }
+pub spec fn Sparse.updates(self) -> [Update] { updates_of(@pages) }
 
-pub spec fn joined(pages: [Page]) -> [Update] {
+// The pages' updates, end to end.
+pub spec fn updates_of(pages: [Page]) -> [Update] {
   last = pages.last() else return []
-  joined(pages[..pages.size - 1]) + last.updates()
+  updates_of(pages[..pages.size - 1]) + last.updates()
 }
 
 // The dense registers that the list stands for.
@@ -82,7 +83,7 @@ pub fn Sparse.from_updates(precision: Precision, updates: [Update]) -> Sparse? {
   for number in 0..page_count(precision) {
     // The pages so far hold the updates before `start`, and the rest belong on later ones.
     invariant pages.size == number, start <= updates.size
-    invariant joined(pages) == updates[..start], pages.sum(page => page.size) == start
+    invariant updates_of(pages) == updates[..start], pages.sum(page => page.size) == start
     invariant every at, update in updates { (at < start) == (page_of(update.index()) < number) }
 
     end = updates.partition_point(update => page_of(update.index()) <= number)
@@ -180,9 +181,9 @@ pub fn Sparse.lowered(self, precision: Precision) -> Sparse {
   proof lists_its_registers(self)
   spec var done: [Update] = []
   for number, page in @pages {
-    invariant done == joined(@pages[..number])
+    invariant done == updates_of(@pages[..number])
 
-    proof pages_join_up(@pages[..number + 1], @precision)
+    proof pages_make_one_list(@pages[..number + 1], @precision)
     for update in page.updates() {
       // `kept` is what the updates that have been read become.
       invariant are_lowered(kept, previous, done, steps, precision)
@@ -206,7 +207,7 @@ pub fn Sparse.histogram(self) -> Histogram {
   var counts = [0; 64]
   for number, page in @pages {
     invariant every rank in 0..64 {
-      counts[rank] == joined(@pages[..number]).count(each => each.rank() == rank)
+      counts[rank] == updates_of(@pages[..number]).count(each => each.rank() == rank)
     }
 
     for at, update in page.updates() {
@@ -215,8 +216,9 @@ pub fn Sparse.histogram(self) -> Histogram {
       }
 
       invariant every rank in 0..64 {
-        counts[rank]
-          == (joined(@pages[..number]) + page.updates()[..at]).count(each => each.rank() == rank)
+        counts[rank] == (updates_of(@pages[..number]) + page.updates()[..at]).count(
+          each => each.rank() == rank
+        )
       }
 
       counts[update.rank()] += 1

@@ -41,6 +41,26 @@ pub spec fn Update.applied_to(self, index: Int, rank: Int) -> Int {
   if index == @index() { max(rank, Int(@rank())) } else { rank }
 }
 
+// The rank that some updates leave in a register: the highest that names it, or else 0.
+pub spec fn rank_in(updates: [Update], index: Int) -> Int {
+  claim 0 <= result < 64
+  claim every update in updates {
+    if update.index() == index { update.rank() <= result }
+  }
+
+  claim result == 0 or any update in updates { update.index() == index and update.rank() == result }
+
+  last = updates.last() else return 0
+  last.applied_to(index, rank_in(updates[..updates.size - 1], index))
+}
+
+// Whether the indexes rise, so that no register has two updates.
+pub spec fn is_ordered(updates: [Update]) -> Bool {
+  every j in 0..updates.size {
+    every i in 0..j { updates[i].index() < updates[j].index() }
+  }
+}
+
 // A hash's top bits choose its register.
 pub spec fn index_of(hash: u64, precision: Precision) -> Int { Int(hash >> (64 - precision)) }
 

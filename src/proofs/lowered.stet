@@ -98,7 +98,7 @@ proof fn values_are_lowered(sketch: Sketch, values: [List<u8>], precision: Preci
 
 proof fn values_move_one_step(key: Key, precision: Precision, values: [List<u8>], index: Int) {
   require precision > 4
-  claim highest_rank(key, precision - 1, values, index) == lowering.joined_rank(
+  claim highest_rank(key, precision - 1, values, index) == lowering.plain_paired_rank(
     highest_rank(key, precision, values, 2 * index),
     highest_rank(key, precision, values, 2 * index + 1),
   )

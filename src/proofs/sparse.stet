@@ -2,7 +2,7 @@
 
 part of sparse
 
-// The pages join up into one sorted list, with an update for each register that's set.
+// The pages make one sorted list, with an update for each register that's set.
 pub proof fn lists_its_registers(list: Sparse) {
   claim list.updates().size == list.size, is_ordered(list.updates())
   claim every update in list.updates() { update.fits(list.precision) }
@@ -10,18 +10,18 @@ pub proof fn lists_its_registers(list: Sparse) {
     list.rank(index) == rank_in(list.updates(), index)
   }
 
-  pages_join_up(list.pages, list.precision)
+  pages_make_one_list(list.pages, list.precision)
 }
 
-proof fn pages_join_up(pages: [Page], precision: Precision) {
+proof fn pages_make_one_list(pages: [Page], precision: Precision) {
   require every number, page in pages { is_page(page, number, precision) }
-  claim joined(pages).size == pages.sum(page => page.size), is_ordered(joined(pages))
-  claim every update in joined(pages) {
+  claim updates_of(pages).size == pages.sum(page => page.size), is_ordered(updates_of(pages))
+  claim every update in updates_of(pages) {
     update.fits(precision) and page_of(update.index()) < pages.size
   }
 
   claim every index: Index {
-    rank_in(joined(pages), index)
+    rank_in(updates_of(pages), index)
       == if page_of(index) < pages.size {
         rank_in(pages[page_of(index)].updates(), index)
       } else {
@@ -29,7 +29,7 @@ proof fn pages_join_up(pages: [Page], precision: Precision) {
       }
   }
 
-  if pages.size > 0 { pages_join_up(pages[..pages.size - 1], precision) }
+  if pages.size > 0 { pages_make_one_list(pages[..pages.size - 1], precision) }
 }
 
 pub proof fn size_counts_set_registers(list: Sparse) {
