@@ -105,8 +105,7 @@ pub fn Registers.raise(edit self, update: Update) {
     :dense(ranks) => dense.raise(edit ranks, update)
     :sparse(list) => {
       list.raise(update)
-      proof sparse.size_counts_set_registers(list)
-      if list.size > sparse_limit(@precision) { @layout = :dense(to_dense(list)) }
+      @layout.turn_dense_if_crowded()
     }
   }
 }
@@ -125,8 +124,7 @@ pub fn Registers.merge(edit self, other: Registers) {
     :sparse(list) => match other.layout {
       :sparse(other_list) => {
         list.merge(other_list)
-        proof sparse.size_counts_set_registers(list)
-        if list.size > sparse_limit(@precision) { @layout = :dense(to_dense(list)) }
+        @layout.turn_dense_if_crowded()
       }
       :dense(other_ranks) => {
         var ranks = copy other_ranks
@@ -158,13 +156,9 @@ pub fn Registers.lowered(self, precision: Precision) -> Registers {
   if precision == @precision { return self }
   match @layout {
     :sparse(list) => {
-      lowered = list.lowered(precision)
-      proof sparse.size_counts_set_registers(lowered)
-      if lowered.size > sparse_limit(precision) {
-        Registers { precision, layout: :dense(to_dense(lowered)) }
-      } else {
-        Registers { precision, layout: :sparse(lowered) }
-      }
+      var layout = Layout.sparse(list.lowered(precision))
+      layout.turn_dense_if_crowded()
+      Registers { precision, layout }
     }
     :dense(ranks) => {
       var lowered = dense.halved(ranks)
@@ -185,6 +179,15 @@ pub fn Registers.make_dense(edit self) {
   claim every index in 0..@count() { @rank(index) == (old self).rank(index) }
 
   if @layout is :sparse(list) { @layout = :dense(to_dense(list)) }
+}
+
+// Adding, merging and lowering can each leave a list too long, and this is where it turns dense.
+inline fn Layout.turn_dense_if_crowded(edit self) {
+  if self is :sparse(list) {
+    // A claim's `is_crowded` counts the registers that are set, and so does the list's size.
+    proof sparse.size_counts_set_registers(list)
+    if list.size > sparse_limit(list.precision) { self = :dense(to_dense(list)) }
+  }
 }
 
 fn to_dense(list: Sparse) -> List<u8> {

@@ -110,6 +110,7 @@ pub fn Sparse.raise(edit self, update: Update) {
     @rank(index) == update.applied_to(index, (old self).rank(index))
   }
 
+  // The size is at most the number of registers, so adding to it can't overflow.
   proof size_counts_set_registers(self)
   edit page = @pages[page_of(update.index())]
   size_before = page.size
@@ -125,6 +126,7 @@ pub fn Sparse.merge(edit self, other: Sparse) {
     @rank(index) == max((old self).rank(index), other.rank(index))
   }
 
+  // Each size is at most the number of registers, so their sum can't overflow.
   proof size_counts_set_registers(self)
   proof size_counts_set_registers(other)
   for number, other_page in other.pages {
