@@ -7,6 +7,7 @@
 
 pub module
 
+part src/combining
 part src/proofs/combined, src/proofs/fitted, src/proofs/lowered, src/proofs/order, src/proofs/sketch
 
 must not panic
@@ -183,38 +184,9 @@ pub fn Sketch.combine(sketches: [Sketch], least_precision: Precision = 4) -> Ske
     sketches.find_where(sketch => sketch.precision() < least_precision) == at
   }
 
-  first = sketches.first() else fail :no_sketches
-  if sketches.find_where(sketch => sketch.key != first.key) is some(at) { fail :different_key(at) }
-
-  var precision = first.precision()
-  for at, sketch in sketches {
-    invariant every earlier in sketches[..at] {
-      least_precision <= earlier.precision() and precision <= earlier.precision()
-    }
-
-    invariant any each in sketches { each.precision() == precision }
-
-    if sketch.precision() < least_precision { fail :precision_too_low(at) }
-    precision = min(precision, sketch.precision())
-  }
-
-  var combined = Registers(precision)
-  proof registers.sparse_is_not_crowded(combined)
-  for at, sketch in sketches {
-    invariant combined.is_dense()
-      == (sketches[..at].any(each => each.is_dense()) or combined.is_crowded())
-    invariant every index in 0..combined.count() {
-      combined.rank(index) == highest_register(sketches[..at], precision, index)
-    }
-
-    spec before = combined
-    lowered = sketch.registers.lowered(precision)
-    combined.merge(lowered)
-    proof higher_ranks_set_more(before.ranks(), combined.ranks())
-    proof higher_ranks_set_more(lowered.ranks(), combined.ranks())
-  }
-
-  Sketch { key: first.key, registers: combined }
+  key = common_key(sketches)
+  precision = lowest_precision(sketches, least_precision)
+  Sketch { key, registers: merged_registers(sketches, precision) }
 }
 
 // Returns the sketch lowered to the highest precision at which `to_bytes` gives at most
