@@ -205,26 +205,16 @@ pub fn Sketch.fitted(self, max_bytes: Int) -> Sketch fails TooFewBytes {
     }
   }
 
+  proof each_step_down_is_lowered(self)
+
   var fitted = copy self
-  proof a_sketch_is_lowered_from_itself(self)
   while fitted.saved_size() > max_bytes {
-    // Each precision above this one has been tried.
     invariant fitted.is_lowered_from(self), @is_too_large_above(fitted.precision(), max_bytes)
     decreases fitted.precision()
-
-    spec before = fitted
-    prove every other: Sketch {
-      if other.is_lowered_from(self) and other.precision() == before.precision() {
-        identical(other, before)
-      }
-    } by {
-      only_one_is_lowered(self, other, before)
-    }
 
     lower = Precision.of(fitted.precision() - 1)
       else fail TooFewBytes { needed: fitted.saved_size() }
     fitted.registers = fitted.registers.lowered(lower)
-    proof lowering_goes_on(self, before, fitted)
   }
 
   fitted

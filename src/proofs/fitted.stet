@@ -31,6 +31,33 @@ pub proof fn lowering_twice_is_lowering_once(sketch: Sketch, middle: Precision, 
   only_one_is_lowered(sketch, sketch.lowered(middle).lowered(low), sketch.lowered(low))
 }
 
+// `Sketch.fitted` starts at the original and goes down a step at a time. Each sketch on the way is
+// lowered from the original, and is the only one of its precision that is.
+proof fn each_step_down_is_lowered(original: Sketch) {
+  claim original.is_lowered_from(original) by { a_sketch_is_lowered_from_itself(original) }
+  claim every middle: Sketch {
+    every low: Sketch {
+      if middle.is_lowered_from(original) and low.is_lowered_from(middle) {
+        low.is_lowered_from(original)
+      }
+    }
+  } by {
+    lowering_goes_on(original, middle, low)
+  }
+
+  claim every a: Sketch {
+    every b: Sketch {
+      if a.is_lowered_from(original)
+          and b.is_lowered_from(original)
+          and a.precision() == b.precision() {
+        identical(a, b)
+      }
+    }
+  } by {
+    only_one_is_lowered(original, a, b)
+  }
+}
+
 proof fn a_sketch_is_lowered_from_itself(sketch: Sketch) {
   claim sketch.is_lowered_from(sketch)
 
