@@ -8,14 +8,18 @@
 pub module
 
 part src/combining
-part src/proofs/combined, src/proofs/fitted, src/proofs/lowered, src/proofs/order, src/proofs/sketch
+part src/proofs/combined_sketches
+part src/proofs/fitted
+part src/proofs/lowered_sketches
+part src/proofs/order
+part src/proofs/sketch
 
 must not panic
 
 import ./src/estimator
 import ./src/format
 import ./src/keying
-import ./src/lowering { lowered_rank }
+import ./src/proofs/lowered_ranks { lowered_rank }
 import ./src/range
 import ./src/registers { Registers }
 import ./src/update { Update, index_of, rank_of }

@@ -3,7 +3,7 @@
 must not panic
 
 import ./estimator { Histogram, is_histogram }
-import ./lowering { plain_paired_rank }
+import ./proofs/lowered_ranks { plain_paired_rank }
 import ./update { Update, paired_rank, rank_in }
 
 const high_bits: u64 = 0x8080_8080_8080_8080

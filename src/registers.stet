@@ -4,7 +4,7 @@ must not panic
 
 import ./dense
 import ./estimator { Histogram, is_histogram }
-import ./lowering { is_lowered }
+import ./proofs/lowered_ranks { is_lowered }
 import ./sparse { Sparse }
 import ./update { Index, Precision, Rank, Update, max_rank, register_count }
 

@@ -9,7 +9,7 @@ must not panic
 
 import ./dense
 import ./estimator { Histogram, is_histogram }
-import ./lowering { index_after, lowered_rank, lowered_rank_in, rank_after }
+import ./proofs/lowered_ranks { index_after, lowered_rank, lowered_rank_in, rank_after }
 import ./page { Page }
 import ./update { Index, Precision, Rank, Update, is_ordered, rank_in, register_count }
 
@@ -175,7 +175,7 @@ pub fn Sparse.lowered(self, precision: Precision) -> Sparse {
     result.rank(index) == lowered_rank(@ranks(), steps, index)
   } by {
     lists_its_registers(result)
-    lowering.updates_lower_like_registers(@updates(), @ranks(), steps, index)
+    lowered_ranks.updates_lower_like_registers(@updates(), @ranks(), steps, index)
   }
 
   var kept = List<Update>(), previous = -1
@@ -192,7 +192,7 @@ pub fn Sparse.lowered(self, precision: Precision) -> Sparse {
 
       // Of the updates that now share a register, the first has the highest rank.
       lowered = update.lowered(@precision, precision)
-      proof lowering.an_update_is_lowered_in_steps(update, @precision, precision)
+      proof lowered_ranks.an_update_is_lowered_in_steps(update, @precision, precision)
       proof lowering_one_more(kept, previous, done, update, lowered, steps, precision)
       if lowered.index() > previous { kept.push(lowered) }
       previous = lowered.index()

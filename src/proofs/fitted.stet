@@ -72,7 +72,7 @@ proof fn lowering_goes_on(original: Sketch, middle: Sketch, low: Sketch) {
   prove every index in 0..low.register_count() {
     low.register(index) == original.register_at(low.precision(), index)
   } by {
-    lowering.steps_add_up(
+    lowered_ranks.steps_add_up(
       middle.registers.ranks(),
       original.registers.ranks(),
       original.precision(),

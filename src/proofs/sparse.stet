@@ -110,5 +110,5 @@ proof fn lowering_one_more(
     are_lowered(kept, lowered.index(), done + [update], steps, precision)
   }
 
-  if done.last() is some(last) { lowering.lowering_keeps_order(last, update, steps) }
+  if done.last() is some(last) { lowered_ranks.lowering_keeps_order(last, update, steps) }
 }

@@ -110,7 +110,7 @@ proof fn combined_stays_crowded(combined: Sketch, sketches: [Sketch], sketch: Sk
   claim if sketch.is_crowded() { combined.is_crowded() }
 
   if sketch.is_crowded() {
-    lowering.crowded_stays_crowded(
+    lowered_ranks.crowded_stays_crowded(
       combined.registers.ranks(),
       sketch.registers.ranks(),
       sketch.precision(),
@@ -140,7 +140,7 @@ proof fn combined_is_lowered(
 
 proof fn sketches_move_one_step(sketches: [Sketch], precision: Precision, index: Int) {
   require precision > 4, every sketch in sketches { precision <= sketch.precision() }
-  claim highest_register(sketches, precision - 1, index) == lowering.plain_paired_rank(
+  claim highest_register(sketches, precision - 1, index) == lowered_ranks.plain_paired_rank(
     highest_register(sketches, precision, 2 * index),
     highest_register(sketches, precision, 2 * index + 1),
   )

@@ -73,7 +73,7 @@ proof fn lowered_stays_crowded(lowered: Sketch, original: Sketch) {
   claim if original.is_crowded() { lowered.is_crowded() }
 
   if original.is_crowded() {
-    lowering.crowded_stays_crowded(
+    lowered_ranks.crowded_stays_crowded(
       lowered.registers.ranks(),
       original.registers.ranks(),
       original.precision(),
@@ -98,13 +98,13 @@ proof fn values_are_lowered(sketch: Sketch, values: [List<u8>], precision: Preci
 
 proof fn values_move_one_step(key: Key, precision: Precision, values: [List<u8>], index: Int) {
   require precision > 4
-  claim highest_rank(key, precision - 1, values, index) == lowering.plain_paired_rank(
+  claim highest_rank(key, precision - 1, values, index) == lowered_ranks.plain_paired_rank(
     highest_rank(key, precision, values, 2 * index),
     highest_rank(key, precision, values, 2 * index + 1),
   )
 
   if values.last() is some(last) {
     values_move_one_step(key, precision, values[..values.size - 1], index)
-    lowering.a_hash_moves_one_step(keying.hash(key, last), precision)
+    lowered_ranks.a_hash_moves_one_step(keying.hash(key, last), precision)
   }
 }

@@ -1,6 +1,6 @@
 // What lowering a precision does to registers, one step at a time. Only claims and proofs use this.
 
-import ./update { Precision, Update, index_of, rank_in, rank_of }
+import ../update { Precision, Update, index_of, rank_in, rank_of }
 
 // A register's rank once the precision has dropped by some steps. Each step pairs two neighbors.
 pub spec fn lowered_rank(ranks: [u8], steps: Int, index: Int) -> Int {
