@@ -19,6 +19,7 @@ must not panic
 import ./src/estimator
 import ./src/format
 import ./src/keying
+import ./src/proofs/crowding
 import ./src/proofs/lowered_ranks { lowered_rank }
 import ./src/range
 import ./src/registers { Registers }

@@ -58,8 +58,8 @@ fn merged_registers(sketches: [Sketch], precision: Precision) -> Registers {
     spec before = merged
     lowered = sketch.registers.lowered(precision)
     merged.merge(lowered)
-    proof higher_ranks_set_more(before.ranks(), merged.ranks())
-    proof higher_ranks_set_more(lowered.ranks(), merged.ranks())
+    proof crowding.stays_crowded(before, merged)
+    proof crowding.stays_crowded(lowered, merged)
   }
 
   merged

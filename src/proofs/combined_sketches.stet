@@ -24,7 +24,7 @@ pub proof fn combining_includes_every_value(
   prove every sketch in sketches {
     if sketch.is_crowded() { combined.is_crowded() }
   } by {
-    combined_stays_crowded(combined, sketches, sketch)
+    crowding.stays_crowded(sketch.registers, combined.registers)
   }
 
   prove every index in 0..combined.register_count() {
@@ -97,25 +97,11 @@ proof fn a_group_can_be_opened(
   require part_way.is_combined_from(group), grouped.is_combined_from(before + [part_way] + after)
   claim grouped.is_combined_from(before + group + after)
 
-  combined_stays_crowded(grouped, before + [part_way] + after, part_way)
+  crowding.stays_crowded(part_way.registers, grouped.registers)
   prove every index in 0..grouped.register_count() {
     grouped.register(index) == highest_register(before + group + after, grouped.precision(), index)
   } by {
     combined_is_lowered(part_way, group, grouped.precision(), index)
-  }
-}
-
-proof fn combined_stays_crowded(combined: Sketch, sketches: [Sketch], sketch: Sketch) {
-  require combined.is_combined_from(sketches), sketches.has(sketch)
-  claim if sketch.is_crowded() { combined.is_crowded() }
-
-  if sketch.is_crowded() {
-    lowered_ranks.crowded_stays_crowded(
-      combined.registers.ranks(),
-      sketch.registers.ranks(),
-      sketch.precision(),
-      combined.precision(),
-    )
   }
 }
 

@@ -68,7 +68,7 @@ proof fn lowering_goes_on(original: Sketch, middle: Sketch, low: Sketch) {
   require middle.is_lowered_from(original), low.is_lowered_from(middle)
   claim low.is_lowered_from(original)
 
-  lowered_stays_crowded(low, middle)
+  crowding.stays_crowded(middle.registers, low.registers)
   prove every index in 0..low.register_count() {
     low.register(index) == original.register_at(low.precision(), index)
   } by {

@@ -147,50 +147,3 @@ pub proof fn a_hash_moves_one_step(hash: u64, precision: Precision) {
   claim rank_of(hash, precision - 1)
     == if index_of(hash, precision) % 2 == 0 { rank_of(hash, precision) + 1 } else { 1 } by bits
 }
-
-// Lowering never makes the share of registers that are set any smaller, nor does raising them.
-pub proof fn crowded_stays_crowded(lowered: [u8], ranks: [u8], from: Precision, to: Precision) {
-  require to <= from, ranks.size == 1 << from, lowered.size == 1 << to
-  require every index, rank in lowered { rank >= lowered_rank(ranks, from - to, index) }
-  require 4 * ranks.count(rank => rank > 0) > ranks.size
-  claim 4 * lowered.count(rank => rank > 0) > lowered.size
-
-  set_below_counts(ranks, ranks, 0)
-  set_below_counts(lowered, ranks, from - to)  // This ties the next lemma's count to the claim's.
-  a_quarter_stays_set(ranks, from, to)
-}
-
-// How many of the registers before `end` are set after some steps.
-spec fn set_below(ranks: [u8], steps: Int, end: Int) -> Int {
-  if end <= 0 { return 0 }
-  set_below(ranks, steps, end - 1) + Int(lowered_rank(ranks, steps, end - 1) > 0)
-}
-
-proof fn set_below_counts(lowered: [u8], ranks: [u8], steps: Int) {
-  spec count = lowered.count(rank => rank > 0)
-
-  require every index, rank in lowered { rank >= lowered_rank(ranks, steps, index) }
-
-  claim count >= set_below(ranks, steps, lowered.size)
-  claim if is_lowered(lowered, ranks, steps) { count == set_below(ranks, steps, lowered.size) }
-
-  if lowered.size > 0 { set_below_counts(lowered[..lowered.size - 1], ranks, steps) }
-}
-
-proof fn a_quarter_stays_set(ranks: [u8], from: Precision, to: Precision) {
-  require to <= from, 4 * set_below(ranks, 0, 1 << from) > 1 << from
-  claim 4 * set_below(ranks, from - to, 1 << to) > 1 << to
-  decreases from - to
-
-  if to < from {
-    a_quarter_stays_set(ranks, from, to + 1)
-    half_stay_set(ranks, from - to, 1 << to)
-  }
-}
-
-proof fn half_stay_set(ranks: [u8], steps: Int, end: Int) {
-  require steps > 0, end >= 0
-  claim 2 * set_below(ranks, steps, end) >= set_below(ranks, steps - 1, 2 * end)
-
-  if end > 0 { half_stay_set(ranks, steps, end - 1) }
-}

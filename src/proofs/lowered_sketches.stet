@@ -50,7 +50,7 @@ fn made_of(key: Key, precision: Precision, is_made_dense: Bool, values: [List<u8
 
     spec before = sketch
     sketch.add(value)
-    proof crowded_stays_crowded(before, sketch)
+    proof crowding.stays_crowded(before.registers, sketch.registers)
   }
 
   sketch
@@ -60,25 +60,11 @@ proof fn lowered_is_sketch_of(lowered: Sketch, original: Sketch, values: [List<u
   require lowered.is_lowered_from(original), original.has_registers_of(values)
   claim lowered.has_registers_of(values), if original.is_crowded() { lowered.is_crowded() }
 
-  lowered_stays_crowded(lowered, original)
+  crowding.stays_crowded(original.registers, lowered.registers)
   prove every index in 0..lowered.register_count() {
     lowered.register(index) == highest_rank(lowered.key, lowered.precision(), values, index)
   } by {
     values_are_lowered(original, values, lowered.precision(), index)
-  }
-}
-
-proof fn lowered_stays_crowded(lowered: Sketch, original: Sketch) {
-  require lowered.is_lowered_from(original)
-  claim if original.is_crowded() { lowered.is_crowded() }
-
-  if original.is_crowded() {
-    lowered_ranks.crowded_stays_crowded(
-      lowered.registers.ranks(),
-      original.registers.ranks(),
-      original.precision(),
-      lowered.precision(),
-    )
   }
 }
 

@@ -47,7 +47,7 @@ fn adding_includes_the_value(
 
   spec before = sketch
   sketch.add(value)
-  proof crowded_stays_crowded(before, sketch)
+  proof crowding.stays_crowded(before.registers, sketch.registers)
   proof_only(sketch.is_sketch_of(values + [value]))
 }
 
@@ -63,8 +63,8 @@ fn merging_includes_both(
 
   var merged = copy a
   merged.merge(b)
-  proof crowded_stays_crowded(a, merged)
-  proof crowded_stays_crowded(b, merged)
+  proof crowding.stays_crowded(a.registers, merged.registers)
+  proof crowding.stays_crowded(b.registers, merged.registers)
   proof_only(merged.is_sketch_of(a_values + b_values))
 }
 
@@ -83,24 +83,4 @@ pub proof fn same_values_save_the_same(
   prove a.registers.ranks() == b.registers.ranks()
 
   agreeing_sketches_are_identical(a, b)
-}
-
-proof fn crowded_stays_crowded(before: Sketch, after: Sketch) {
-  require before.matches(after)
-  require every index in 0..before.register_count() {
-    before.register(index) <= after.register(index)
-  }
-
-  claim if before.is_crowded() { after.is_crowded() }
-
-  higher_ranks_set_more(before.registers.ranks(), after.registers.ranks())
-}
-
-proof fn higher_ranks_set_more(lower: [u8], higher: [u8]) {
-  require lower.size == higher.size, every index in 0..lower.size { lower[index] <= higher[index] }
-  claim lower.count(rank => rank > 0) <= higher.count(rank => rank > 0)
-
-  if lower.size > 0 {
-    higher_ranks_set_more(lower[..lower.size - 1], higher[..higher.size - 1])
-  }
 }
