@@ -64,9 +64,7 @@ fn combining_ignores_grouping(
   proof a_group_can_be_opened(grouped, before, kept, group, after)
   proof only_one_is_combined(grouped, before + group + after, flat, before + group + after)
   (grouped_bytes, flat_bytes) = (grouped.to_bytes(), flat.to_bytes())
-
-  // Both are the saved form of the same registers, and there is only one of those.
-  proof format.saved_form_is_unique(grouped_bytes, flat_bytes, flat.registers, keying.id(flat.key))
+  proof a_sketch_has_one_saved_form(flat, grouped_bytes, flat_bytes)
   proof_only(identical(grouped, flat) and grouped_bytes == flat_bytes)
 }
 

@@ -27,14 +27,7 @@ fn lowering_is_like_starting_lower(
   prove lowered.registers.ranks() == direct.registers.ranks()
   proof agreeing_sketches_are_identical(lowered, direct)
   (lowered_bytes, direct_bytes) = (lowered.to_bytes(), direct.to_bytes())
-
-  // Both are the saved form of the same registers, and there is only one of those.
-  proof format.saved_form_is_unique(
-    lowered_bytes,
-    direct_bytes,
-    direct.registers,
-    keying.id(direct.key),
-  )
+  proof a_sketch_has_one_saved_form(direct, lowered_bytes, direct_bytes)
   proof_only(identical(lowered, direct) and lowered_bytes == direct_bytes)
 }
 

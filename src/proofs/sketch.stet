@@ -25,6 +25,14 @@ proof fn agreeing_sketches_are_identical(a: Sketch, b: Sketch) {
   registers.same_ranks_same_registers(a.registers, b.registers)
 }
 
+// A law that saves two equal sketches needs this to show that it got the same bytes twice.
+proof fn a_sketch_has_one_saved_form(sketch: Sketch, a: [u8], b: [u8]) {
+  require sketch.is_saved_as(a), sketch.is_saved_as(b)
+  claim a == b
+
+  format.saved_form_is_unique(a, b, sketch.registers, keying.id(sketch.key))
+}
+
 pub proof fn a_saved_sketch_loads_as_it_was(sketch: Sketch) {
   claim identical(Sketch.from_bytes(sketch.key, sketch.to_bytes()), sketch)
 }
@@ -35,7 +43,7 @@ pub proof fn only_what_saving_writes_loads(sketch: Sketch, bytes: [u8]) {
   require sketch.is_saved_as(bytes)
   claim sketch.to_bytes() == bytes
 
-  format.saved_form_is_unique(sketch.to_bytes(), bytes, sketch.registers, keying.id(sketch.key))
+  a_sketch_has_one_saved_form(sketch, sketch.to_bytes(), bytes)
 }
 
 pub proof fn a_changed_byte_is_refused(sketch: Sketch, bytes: [u8], at: Int, byte: u8, key: Key) {
