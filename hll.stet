@@ -11,8 +11,8 @@ part src/combining
 part src/proofs/combined_sketches
 part src/proofs/fitted
 part src/proofs/lowered_sketches
-part src/proofs/order
-part src/proofs/sketch
+part src/proofs/values
+part src/proofs/equal_sketches
 
 must not panic
 
@@ -33,7 +33,8 @@ pub type WrongKeySize = keying.WrongKeySize
 pub type LoadError = format.LoadError
 pub type EstimateRange = range.EstimateRange
 
-pub type Sketch { key: Key, registers: Registers }
+// The fields are `internal` so that proved.stet can state its laws. Users can't see them.
+pub type Sketch { internal readonly key: Key, internal readonly registers: Registers }
 
 pub type MergeError = different_key | different_precision
 

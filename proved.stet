@@ -1,27 +1,20 @@
-// Laws that take several calls. This file is only here for its proofs, and has no "pub module"
-// line, so the package's users can't import it.
+// The package's laws: its rules that take several calls to state. Each `pub` function here is one,
+// under the same heading as in README.md's "What's proved". A rule about one call is claimed on
+// that call, and the lemmas that the proofs cite are in src/proofs/.
+//
+// This file has no "pub module" line, so the package's users can't import it.
+
+must not panic
+
 import ./hll { Key, Precision, Sketch }
+import ./src/format
+import ./src/keying
+import ./src/proofs/crowding
+
+// ---- Adding and merging
 
 // With any other default, new shards wouldn't merge with the sketches that people have saved.
 pub proof fn default_precision_is_14(key: Key) { claim Sketch(key).precision() == 14 }
-
-// One sketch starts sparse, and may turn dense on the way. The other is dense from the start.
-pub fn sparse_and_dense_agree(
-  key: Key,
-  precision: Precision,
-  values: [List<u8>],
-) -> ProofOnly<Bool> {
-  claim result
-
-  var sparse = Sketch(key, precision), dense = Sketch(key, precision)
-  dense.make_dense()
-  for value in values {
-    sparse.add(value)
-    dense.add(value)
-  }
-
-  proof_only(sparse.agrees_with(dense))
-}
 
 pub fn a_repeat_changes_nothing(take sketch: Sketch, value: [u8]) -> ProofOnly<Bool> {
   claim result
@@ -74,4 +67,123 @@ pub fn merging_is_like_adding(
 
   first_shard.merge(second_shard)
   proof_only(first_shard.agrees_with(whole))
+}
+
+// ---- Sparse and dense
+
+// One sketch starts sparse, and may turn dense on the way. The other is dense from the start.
+pub fn sparse_and_dense_agree(
+  key: Key,
+  precision: Precision,
+  values: [List<u8>],
+) -> ProofOnly<Bool> {
+  claim result
+
+  var sparse = Sketch(key, precision), dense = Sketch(key, precision)
+  dense.make_dense()
+  for value in values {
+    sparse.add(value)
+    dense.add(value)
+  }
+
+  proof_only(sparse.agrees_with(dense))
+}
+
+// The estimates are the same to the last bit, whether each sketch is sparse or dense.
+pub proof fn estimate_ignores_storage(a: Sketch, b: Sketch) {
+  require a.agrees_with(b)
+  claim identical(a.estimate(), b.estimate())
+  claim identical(a.estimate_range(), b.estimate_range())
+
+  prove a.registers.ranks() == b.registers.ranks()
+  prove a.registers.histogram() == b.registers.histogram()
+}
+
+// ---- The low and high estimates
+
+pub proof fn an_empty_sketch_has_a_range_of_zero(sketch: Sketch) {
+  require sketch.set_count() == 0
+  claim sketch.estimate_range().low == 0.0, sketch.estimate_range().high == 0.0
+}
+
+// ---- Saving and loading
+
+pub proof fn a_saved_sketch_loads_as_it_was(sketch: Sketch) {
+  claim identical(Sketch.from_bytes(sketch.key, sketch.to_bytes()), sketch)
+}
+
+// `from_bytes` claims that what it loads `is_saved_as` the bytes, so saving could have written
+// them.
+pub proof fn only_what_saving_writes_loads(sketch: Sketch, bytes: [u8]) {
+  require sketch.is_saved_as(bytes)
+  claim sketch.to_bytes() == bytes
+
+  hll.a_sketch_has_one_saved_form(sketch, sketch.to_bytes(), bytes)
+}
+
+// This law and the next three show together that sketches of the same values save as the same
+// bytes. A new sketch `is_sketch_of` no values, each add and merge keeps that true of all the
+// values so far, and only one sketch is the sketch of some set of values.
+pub proof fn a_new_sketch_has_no_values(key: Key, precision: Precision) {
+  claim Sketch(key, precision).is_sketch_of([])
+}
+
+pub fn adding_includes_the_value(
+  take sketch: Sketch,
+  values: [List<u8>],
+  value: List<u8>,
+) -> ProofOnly<Bool> {
+  claim if (old sketch).is_sketch_of(values) { result }
+
+  spec before = sketch
+  sketch.add(value)
+  proof crowding.stays_crowded(before.registers, sketch.registers)
+  proof_only(sketch.is_sketch_of(values + [value]))
+}
+
+pub fn merging_includes_both(
+  a: Sketch,
+  a_values: [List<u8>],
+  b: Sketch,
+  b_values: [List<u8>],
+) -> ProofOnly<Bool> {
+  claim if a.matches(b) and a.is_sketch_of(a_values) and b.is_sketch_of(b_values) {
+    succeeds and result
+  }
+
+  var merged = copy a
+  merged.merge(b)
+  proof crowding.stays_crowded(a.registers, merged.registers)
+  proof crowding.stays_crowded(b.registers, merged.registers)
+  proof_only(merged.is_sketch_of(a_values + b_values))
+}
+
+pub proof fn same_values_save_the_same(
+  a: Sketch,
+  a_values: [List<u8>],
+  b: Sketch,
+  b_values: [List<u8>],
+) {
+  require a.matches(b), a.is_sketch_of(a_values), b.is_sketch_of(b_values)
+  require every value in a_values { b_values.has(value) }
+  require every value in b_values { a_values.has(value) }
+  claim identical(a, b), a.to_bytes() == b.to_bytes()
+
+  prove a.agrees_with(b)
+  prove a.registers.ranks() == b.registers.ranks()
+
+  hll.agreeing_sketches_are_identical(a, b)
+}
+
+pub proof fn a_changed_byte_is_refused(sketch: Sketch, bytes: [u8], at: Int, byte: u8, key: Key) {
+  require sketch.is_saved_as(bytes), 0 <= at < bytes.size, byte != bytes[at]
+  claim Sketch.from_bytes(key, bytes.with_item_at(at, byte)) fails _
+
+  format.a_changed_byte_shows(bytes, at, byte)
+}
+
+// Two keys have the same id by a chance of 1 in 2^64, so this can't be said of every other key.
+pub proof fn another_key_is_refused(sketch: Sketch, key: Key) {
+  require keying.id(key) != keying.id(sketch.key)
+  claim Sketch.from_bytes(key, sketch.to_bytes()) fails :different_key
 }
