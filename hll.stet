@@ -9,10 +9,9 @@ pub module
 
 part src/combining
 part src/proofs/combined_sketches
-part src/proofs/fitted
+part src/proofs/equal_sketches
 part src/proofs/lowered_sketches
 part src/proofs/values
-part src/proofs/equal_sketches
 
 must not panic
 

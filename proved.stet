@@ -6,10 +6,11 @@
 
 must not panic
 
-import ./hll { Key, Precision, Sketch }
+import ./hll { Key, Precision, Sketch, TooFewBytes }
 import ./src/format
 import ./src/keying
 import ./src/proofs/crowding
+import ./src/registers
 
 // ---- Adding and merging
 
@@ -99,6 +100,137 @@ pub proof fn estimate_ignores_storage(a: Sketch, b: Sketch) {
   prove a.registers.histogram() == b.registers.histogram()
 }
 
+// ---- Lowering, combining and fitting
+
+// A lowered sketch is the one that its precision would have given from the start. Both sketches are
+// made dense early, or neither is.
+pub fn lowering_is_like_starting_lower(
+  key: Key,
+  high: Precision,
+  low: Precision,
+  is_made_dense: Bool,
+  values: [List<u8>],
+) -> ProofOnly<Bool> {
+  claim if low <= high { succeeds and result }
+
+  original = made_of(key, high, is_made_dense, values)
+  lowered = original.lowered(low)
+  direct = made_of(key, low, is_made_dense, values)
+  proof hll.lowered_is_sketch_of(lowered, original, values)
+  prove lowered.registers.ranks() == direct.registers.ranks()
+  proof hll.agreeing_sketches_are_identical(lowered, direct)
+  (lowered_bytes, direct_bytes) = (lowered.to_bytes(), direct.to_bytes())
+  proof hll.a_sketch_has_one_saved_form(direct, lowered_bytes, direct_bytes)
+  proof_only(identical(lowered, direct) and lowered_bytes == direct_bytes)
+}
+
+// This holds whatever made the sketch, so long as it was made of values.
+pub proof fn lowering_keeps_the_values(sketch: Sketch, values: [List<u8>], precision: Precision) {
+  require sketch.is_sketch_of(values), precision <= sketch.precision()
+  claim sketch.lowered(precision).is_sketch_of(values)
+
+  hll.lowered_is_sketch_of(sketch.lowered(precision), sketch, values)
+}
+
+pub proof fn the_same_precision_changes_nothing(sketch: Sketch) {
+  claim identical(sketch.lowered(sketch.precision()), sketch)
+
+  hll.a_sketch_is_lowered_from_itself(sketch)
+  hll.only_one_is_lowered(sketch, sketch.lowered(sketch.precision()), sketch)
+}
+
+pub proof fn lowering_twice_is_lowering_once(sketch: Sketch, middle: Precision, low: Precision) {
+  require low <= middle <= sketch.precision()
+  claim identical(sketch.lowered(middle).lowered(low), sketch.lowered(low))
+
+  hll.lowering_goes_on(sketch, sketch.lowered(middle), sketch.lowered(middle).lowered(low))
+  hll.only_one_is_lowered(sketch, sketch.lowered(middle).lowered(low), sketch.lowered(low))
+}
+
+pub proof fn combining_ignores_order_and_repeats(a: [Sketch], b: [Sketch]) {
+  require can_combine(a)
+  require every sketch in a { b.has(sketch) }
+  require every sketch in b { a.has(sketch) }
+  claim identical(Sketch.combine(a), Sketch.combine(b))
+  claim Sketch.combine(a).to_bytes() == Sketch.combine(b).to_bytes()
+
+  hll.only_one_is_combined(Sketch.combine(a), a, Sketch.combine(b), b)
+}
+
+// Any grouping comes from doing this again and again.
+pub fn combining_ignores_grouping(
+  before: [Sketch],
+  group: [Sketch],
+  after: [Sketch],
+) -> ProofOnly<Bool> {
+  claim if group.size > 0 and can_combine(before + group + after) { succeeds and result }
+
+  part_way = Sketch.combine(group)
+  spec kept = part_way
+  grouped = Sketch.combine(before + [part_way] + after)
+  flat = Sketch.combine(before + group + after)
+  proof hll.a_group_can_be_opened(grouped, before, kept, group, after)
+  proof hll.only_one_is_combined(grouped, before + group + after, flat, before + group + after)
+  (grouped_bytes, flat_bytes) = (grouped.to_bytes(), flat.to_bytes())
+  proof hll.a_sketch_has_one_saved_form(flat, grouped_bytes, flat_bytes)
+  proof_only(identical(grouped, flat) and grouped_bytes == flat_bytes)
+}
+
+// Each sketch has a share of the values, and the shares may overlap.
+pub proof fn combining_includes_every_value(
+  sketches: [Sketch],
+  shares: [List<List<u8>>],
+  values: [List<u8>],
+  combined: Sketch,
+) {
+  require combined.is_combined_from(sketches), shares.size == sketches.size
+  require every at, sketch in sketches { sketch.is_sketch_of(shares[at]) }
+  require every share in shares {
+    every value in share { values.has(value) }
+  }
+
+  require every value in values {
+    any share in shares { share.has(value) }
+  }
+
+  claim combined.is_sketch_of(values)
+
+  prove every sketch in sketches {
+    if sketch.is_crowded() { combined.is_crowded() }
+  } by {
+    crowding.stays_crowded(sketch.registers, combined.registers)
+  }
+
+  prove every index in 0..combined.register_count() {
+    combined.register(index) == hll.highest_rank(combined.key, combined.precision(), values, index)
+  } by {
+    prove every at in 0..sketches.size {
+      sketches[at].register_at(combined.precision(), index)
+        == hll.highest_rank(combined.key, combined.precision(), shares[at], index)
+    } by {
+      hll.values_are_lowered(sketches[at], shares[at], combined.precision(), index)
+    }
+  }
+}
+
+// This puts what `fitted` claims in terms of the calls that a user could make.
+pub fn fitting_picks_the_highest(
+  sketch: Sketch,
+  max_bytes: Int,
+  other: Precision,
+) -> ProofOnly<Bool> {
+  claim if other <= sketch.precision() { succeeds and result }
+
+  other_size = sketch.lowered(other).to_bytes().size
+  fitted = sketch.fitted(max_bytes) catch TooFewBytes(e) {
+    return proof_only(other_size > max_bytes and (other > 4 or other_size == e.needed))
+  }
+
+  lowered = sketch.lowered(fitted.precision())
+  proof hll.only_one_is_lowered(sketch, fitted, lowered)
+  proof_only(identical(fitted, lowered) and (other <= fitted.precision() or other_size > max_bytes))
+}
+
 // ---- The low and high estimates
 
 pub proof fn an_empty_sketch_has_a_range_of_zero(sketch: Sketch) {
@@ -186,4 +318,28 @@ pub proof fn a_changed_byte_is_refused(sketch: Sketch, bytes: [u8], at: Int, byt
 pub proof fn another_key_is_refused(sketch: Sketch, key: Key) {
   require keying.id(key) != keying.id(sketch.key)
   claim Sketch.from_bytes(key, sketch.to_bytes()) fails :different_key
+}
+
+// ---- What the laws are stated with
+
+fn made_of(key: Key, precision: Precision, is_made_dense: Bool, values: [List<u8>]) -> Sketch {
+  claim result.key == key, result.precision() == precision, result.has_registers_of(values)
+  claim result.is_dense() == (is_made_dense or result.is_crowded())
+
+  var sketch = Sketch(key, precision)
+  proof registers.sparse_is_not_crowded(sketch.registers)
+  if is_made_dense { sketch.make_dense() }
+  for at, value in values {
+    invariant sketch.has_registers_of(values[..at])
+
+    spec before = sketch
+    sketch.add(value)
+    proof crowding.stays_crowded(before.registers, sketch.registers)
+  }
+
+  sketch
+}
+
+spec fn can_combine(sketches: [Sketch]) -> Bool {
+  sketches.size > 0 and every sketch in sketches { sketch.key == sketches[0].key }
 }

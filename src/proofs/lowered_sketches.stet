@@ -1,55 +1,69 @@
-// A lowered sketch is the one that its precision would have given from the start.
+// Lemmas about whole sketches that are lowered. lowered_ranks.stet has those about their ranks.
 
 part of hll
 
-// This holds whatever made the sketch, so long as it was made of values.
-pub proof fn lowering_keeps_the_values(sketch: Sketch, values: [List<u8>], precision: Precision) {
-  require sketch.is_sketch_of(values), precision <= sketch.precision()
-  claim sketch.lowered(precision).is_sketch_of(values)
+internal proof fn a_sketch_is_lowered_from_itself(sketch: Sketch) {
+  claim sketch.is_lowered_from(sketch)
 
-  lowered_is_sketch_of(sketch.lowered(precision), sketch, values)
+  registers.sparse_is_not_crowded(sketch.registers)
 }
 
-// Both sketches are made dense early, or neither is.
-fn lowering_is_like_starting_lower(
-  key: Key,
-  high: Precision,
-  low: Precision,
-  is_made_dense: Bool,
-  values: [List<u8>],
-) -> ProofOnly<Bool> {
-  claim if low <= high { succeeds and result }
+internal proof fn lowering_goes_on(original: Sketch, middle: Sketch, low: Sketch) {
+  require middle.is_lowered_from(original), low.is_lowered_from(middle)
+  claim low.is_lowered_from(original)
 
-  original = made_of(key, high, is_made_dense, values)
-  lowered = original.lowered(low)
-  direct = made_of(key, low, is_made_dense, values)
-  proof lowered_is_sketch_of(lowered, original, values)
-  prove lowered.registers.ranks() == direct.registers.ranks()
-  proof agreeing_sketches_are_identical(lowered, direct)
-  (lowered_bytes, direct_bytes) = (lowered.to_bytes(), direct.to_bytes())
-  proof a_sketch_has_one_saved_form(direct, lowered_bytes, direct_bytes)
-  proof_only(identical(lowered, direct) and lowered_bytes == direct_bytes)
+  crowding.stays_crowded(middle.registers, low.registers)
+  prove every index in 0..low.register_count() {
+    low.register(index) == original.register_at(low.precision(), index)
+  } by {
+    lowered_ranks.steps_add_up(
+      middle.registers.ranks(),
+      original.registers.ranks(),
+      original.precision(),
+      middle.precision(),
+      low.precision(),
+      index,
+    )
+  }
 }
 
-fn made_of(key: Key, precision: Precision, is_made_dense: Bool, values: [List<u8>]) -> Sketch {
-  claim result.key == key, result.precision() == precision, result.has_registers_of(values)
-  claim result.is_dense() == (is_made_dense or result.is_crowded())
+internal proof fn only_one_is_lowered(original: Sketch, a: Sketch, b: Sketch) {
+  require a.is_lowered_from(original), b.is_lowered_from(original), a.precision() == b.precision()
+  claim identical(a, b)
 
-  var sketch = Sketch(key, precision)
-  proof registers.sparse_is_not_crowded(sketch.registers)
-  if is_made_dense { sketch.make_dense() }
-  for at, value in values {
-    invariant sketch.has_registers_of(values[..at])
+  prove a.registers.ranks() == b.registers.ranks()
 
-    spec before = sketch
-    sketch.add(value)
-    proof crowding.stays_crowded(before.registers, sketch.registers)
+  agreeing_sketches_are_identical(a, b)
+}
+
+// `Sketch.fitted` starts at the original and goes down a step at a time. Each sketch on the way is
+// lowered from the original, and is the only one of its precision that is.
+proof fn each_step_down_is_lowered(original: Sketch) {
+  claim original.is_lowered_from(original) by { a_sketch_is_lowered_from_itself(original) }
+  claim every middle: Sketch {
+    every low: Sketch {
+      if middle.is_lowered_from(original) and low.is_lowered_from(middle) {
+        low.is_lowered_from(original)
+      }
+    }
+  } by {
+    lowering_goes_on(original, middle, low)
   }
 
-  sketch
+  claim every a: Sketch {
+    every b: Sketch {
+      if a.is_lowered_from(original)
+          and b.is_lowered_from(original)
+          and a.precision() == b.precision() {
+        identical(a, b)
+      }
+    }
+  } by {
+    only_one_is_lowered(original, a, b)
+  }
 }
 
-proof fn lowered_is_sketch_of(lowered: Sketch, original: Sketch, values: [List<u8>]) {
+internal proof fn lowered_is_sketch_of(lowered: Sketch, original: Sketch, values: [List<u8>]) {
   require lowered.is_lowered_from(original), original.has_registers_of(values)
   claim lowered.has_registers_of(values), if original.is_crowded() { lowered.is_crowded() }
 
@@ -61,7 +75,12 @@ proof fn lowered_is_sketch_of(lowered: Sketch, original: Sketch, values: [List<u
   }
 }
 
-proof fn values_are_lowered(sketch: Sketch, values: [List<u8>], precision: Precision, index: Int) {
+internal proof fn values_are_lowered(
+  sketch: Sketch,
+  values: [List<u8>],
+  precision: Precision,
+  index: Int,
+) {
   require sketch.has_registers_of(values),
     precision <= sketch.precision(),
     0 <= index < 1 << precision

@@ -14,7 +14,12 @@ pub spec fn Sketch.has_registers_of(self, values: [List<u8>]) -> Bool {
 }
 
 // The highest rank of the values that land in a register, or 0 if none does.
-spec fn highest_rank(key: Key, precision: Precision, values: [List<u8>], index: Int) -> Int {
+internal spec fn highest_rank(
+  key: Key,
+  precision: Precision,
+  values: [List<u8>],
+  index: Int,
+) -> Int {
   claim result >= 0
   claim every value in values { rank_given(key, precision, value, index) <= result }
   claim result == 0 or any value in values { rank_given(key, precision, value, index) == result }
