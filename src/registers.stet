@@ -153,7 +153,10 @@ pub fn Registers.lowered(self, precision: Precision) -> Registers {
   claim result.is_dense() == (@is_dense() or result.is_crowded())
   claim is_lowered(result.ranks(), @ranks(), @precision - precision)
 
+  // A copy keeps its layout, which is right because a sparse list is never crowded.
+  proof sparse_is_not_crowded(self)
   if precision == @precision { return self }
+
   match @layout {
     :sparse(list) => {
       var layout = Layout.sparse(list.lowered(precision))
