@@ -1,4 +1,11 @@
 // How much memory a sketch and its saved bytes hold in native code.
+//
+// Two scripts check what these tests can't see, by building the programs in measured/. Those are
+// outside test/ because stet takes any program under it for a script.
+// - memory_of_process.py checks a whole native process, with the room that its allocator keeps. It
+//   measures native_program.stet, and python_library.stet inside Python.
+// - memory_in_node.sh checks a build for JavaScript. It runs the tests in memory_in_node.mjs, which
+//   measure node_library.stet.
 import runtime
 import sim
 import tasks

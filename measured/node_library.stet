@@ -1,4 +1,4 @@
-// A library that keeps many sketches, for test/js_memory.sh to measure.
+// A library that keeps many sketches, for test/memory_in_node.mjs to measure.
 import hll { Key, Precision, Sketch }
 
 // A pair of numbers stands for the texts from "v{first}" up to "v{end}".

@@ -1,5 +1,5 @@
 // Grows many sketches together, a value at a time, until they're all dense. Its arguments are how
-// many there are, and any of "made_dense" and "own_values". test/process_memory.py measures it.
+// many there are, and any of "made_dense" and "own_values". test/memory_of_process.py measures it.
 import tasks
 
 import hll { Key, Sketch }

@@ -1,4 +1,5 @@
-// Run by test/js_memory.sh, with the path of shelf.stet's build.
+// How much memory a sketch holds in a build for JavaScript. memory_in_node.sh runs these tests, with
+// the path of measured/node_library.stet's build.
 import assert from "node:assert/strict";
 import { test } from "node:test";
 

@@ -1,5 +1,5 @@
 #!/bin/sh
-# Checks how much memory sketches take in a build for JavaScript, which Stet's own tests can't see.
+# Builds a library for JavaScript, and runs memory_in_node.mjs on it.
 set -eu
 
 if ! command -v node > /dev/null; then
@@ -9,7 +9,7 @@ fi
 
 built=$(mktemp -d)
 trap 'rm -rf "$built"' EXIT
-stet build hosts/shelf.stet --lib js -o "$built"
+stet build measured/node_library.stet --lib js -o "$built"
 
 # With one thread, nothing is still being compiled or freed while the memory is read.
-node --expose-gc --single-threaded hosts/js_memory.mjs "$built/index.js"
+node --expose-gc --single-threaded test/memory_in_node.mjs "$built/index.js"

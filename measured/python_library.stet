@@ -1,4 +1,4 @@
-// A library that keeps one sketch in each handle, for test/process_memory.py to measure.
+// A library that keeps one sketch in each handle, for test/memory_of_process.py to measure.
 import hll { Key, Sketch }
 
 pub type Counter { sketch: Sketch }

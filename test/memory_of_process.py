@@ -1,6 +1,6 @@
 #!/usr/bin/env python3
 # Checks that a whole process needs no more memory for each sketch than README.md says to allow.
-# That counts the room which the allocator keeps, and which hll.tests can't see.
+# That counts the room which the allocator keeps, and which memory.tests can't see.
 import os
 import subprocess
 import sys
@@ -15,7 +15,7 @@ GROWN = 40
 # This runs in a process of its own each time, so that no case reuses another's memory.
 HOST = """
 import os, sys
-from stet_counter import Counter
+from stet_python_library import Counter
 
 def resident():
     return int(open("/proc/self/statm").read().split()[1]) * os.sysconf("SC_PAGE_SIZE")
@@ -35,7 +35,7 @@ def in_handles(built, value_count, *options):
 
 
 def together(built, sketch_count, *options):
-    command = [built / "together", str(sketch_count), *options]
+    command = [built / "program", str(sketch_count), *options]
     _, status, usage = os.wait4(subprocess.Popen(command, stdout=subprocess.DEVNULL).pid, 0)
     assert status == 0
     return usage.ru_maxrss / sketch_count
@@ -56,8 +56,10 @@ if sys.platform != "linux":
 
 with tempfile.TemporaryDirectory() as folder:
     built = Path(folder)
-    subprocess.check_call(["stet", "build", "hosts/together.stet", "-o", built / "together"])
-    subprocess.check_call(["stet", "build", "hosts/counter.stet", "--lib", "python", "-o", built / "lib"])
+    subprocess.check_call(["stet", "build", "measured/native_program.stet", "-o", built / "program"])
+    subprocess.check_call(
+        ["stet", "build", "measured/python_library.stet", "--lib", "python", "-o", built / "lib"]
+    )
     zipfile.ZipFile(next(built.glob("lib/*.whl"))).extractall(built)
 
     is_within = True
