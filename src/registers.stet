@@ -105,7 +105,7 @@ pub fn Registers.raise(edit self, update: Update) {
     :dense(ranks) => dense.raise(edit ranks, update)
     :sparse(list) => {
       list.raise(update)
-      @layout.turn_dense_if_crowded()
+      if dense_if_crowded(list) is some(ranks) { @layout = :dense(ranks) }
     }
   }
 }
@@ -124,7 +124,7 @@ pub fn Registers.merge(edit self, other: Registers) {
     :sparse(list) => match other.layout {
       :sparse(other_list) => {
         list.merge(other_list)
-        @layout.turn_dense_if_crowded()
+        if dense_if_crowded(list) is some(ranks) { @layout = :dense(ranks) }
       }
       :dense(other_ranks) => {
         var ranks = copy other_ranks
@@ -159,9 +159,10 @@ pub fn Registers.lowered(self, precision: Precision) -> Registers {
 
   match @layout {
     :sparse(list) => {
-      var layout = Layout.sparse(list.lowered(precision))
-      layout.turn_dense_if_crowded()
-      Registers { precision, layout }
+      lowered = list.lowered(precision)
+      ranks = dense_if_crowded(lowered)
+        else return Registers { precision, layout: :sparse(lowered) }
+      Registers { precision, layout: :dense(ranks) }
     }
     :dense(ranks) => {
       var lowered = dense.halved(ranks)
@@ -184,13 +185,12 @@ pub fn Registers.make_dense(edit self) {
   if @layout is :sparse(list) { @layout = :dense(to_dense(list)) }
 }
 
-// Adding, merging and lowering can each leave a list too long, and this is where it turns dense.
-inline fn Layout.turn_dense_if_crowded(edit self) {
-  if self is :sparse(list) {
-    // A claim's `is_crowded` counts the registers that are set, and so does the list's size.
-    proof sparse.size_counts_set_registers(list)
-    if list.size > sparse_limit(list.precision) { self = :dense(to_dense(list)) }
-  }
+// Decides when a list turns dense. Returns the registers that replace it, or none if it's still
+// short enough to keep.
+inline fn dense_if_crowded(list: Sparse) -> List<u8>? {
+  // A claim's `is_crowded` counts the registers that are set, and so does the list's size.
+  proof sparse.size_counts_set_registers(list)
+  if list.size > sparse_limit(list.precision) { to_dense(list) } else { none }
 }
 
 fn to_dense(list: Sparse) -> List<u8> {
