@@ -119,9 +119,8 @@ pub fn lowering_is_like_starting_lower(
   proof hll.lowered_is_sketch_of(lowered, original, values)
   prove lowered.registers.ranks() == direct.registers.ranks()
   proof hll.agreeing_sketches_are_identical(lowered, direct)
-  (lowered_bytes, direct_bytes) = (lowered.to_bytes(), direct.to_bytes())
-  proof hll.a_sketch_has_one_saved_form(direct, lowered_bytes, direct_bytes)
-  proof_only(identical(lowered, direct) and lowered_bytes == direct_bytes)
+  has_same_bytes = save_alike(lowered, direct)
+  proof_only(identical(lowered, direct) and has_same_bytes)
 }
 
 // This holds whatever made the sketch, so long as it was made of values.
@@ -171,9 +170,8 @@ pub fn combining_ignores_grouping(
   flat = Sketch.combine(before + group + after)
   proof hll.a_group_can_be_opened(grouped, before, kept, group, after)
   proof hll.only_one_is_combined(grouped, before + group + after, flat, before + group + after)
-  (grouped_bytes, flat_bytes) = (grouped.to_bytes(), flat.to_bytes())
-  proof hll.a_sketch_has_one_saved_form(flat, grouped_bytes, flat_bytes)
-  proof_only(identical(grouped, flat) and grouped_bytes == flat_bytes)
+  has_same_bytes = save_alike(grouped, flat)
+  proof_only(identical(grouped, flat) and has_same_bytes)
 }
 
 // Each sketch has a share of the values, and the shares may overlap.
@@ -338,6 +336,19 @@ fn made_of(key: Key, precision: Precision, is_made_dense: Bool, values: [List<u8
   }
 
   sketch
+}
+
+fn save_alike(a: Sketch, b: Sketch) -> Bool {
+  claim if identical(a, b) { result }
+
+  (a_bytes, b_bytes) = (a.to_bytes(), b.to_bytes())
+
+  // Both are the saved form of the same registers, and there is only one of those.
+  prove if identical(a, b) { a_bytes == b_bytes } by {
+    hll.a_sketch_has_one_saved_form(a, a_bytes, b_bytes)
+  }
+
+  a_bytes == b_bytes
 }
 
 spec fn can_combine(sketches: [Sketch]) -> Bool {

@@ -49,6 +49,7 @@ fn merged_registers(sketches: [Sketch], precision: Precision) -> Registers {
   var merged = Registers(precision)
   proof registers.sparse_is_not_crowded(merged)
   for at, sketch in sketches {
+    // The claims above hold of the sketches so far.
     invariant merged.is_dense()
       == (sketches[..at].any(each => each.is_dense()) or merged.is_crowded())
     invariant every index in 0..merged.count() {

@@ -16,10 +16,11 @@ pub proof fn stays_crowded(before: Registers, after: Registers) {
   claim if before.is_crowded() { after.is_crowded() }
 
   if before.is_crowded() {
-    // The first two tie the third lemma's counts to those in `is_crowded`.
     set_below_counts(before.ranks(), before.ranks(), 0)
-    set_below_counts(after.ranks(), before.ranks(), steps)
     a_quarter_stays_set(before.ranks(), before.precision, after.precision)
+
+    // This ties the last lemma's count to the claim's.
+    set_below_counts(after.ranks(), before.ranks(), steps)
   }
 }
 

@@ -10,7 +10,6 @@ internal proof fn agreeing_sketches_are_identical(a: Sketch, b: Sketch) {
   registers.same_ranks_same_registers(a.registers, b.registers)
 }
 
-// A law that saves two equal sketches needs this to show that it got the same bytes twice.
 internal proof fn a_sketch_has_one_saved_form(sketch: Sketch, a: [u8], b: [u8]) {
   require sketch.is_saved_as(a), sketch.is_saved_as(b)
   claim a == b
